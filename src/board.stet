@@ -6,10 +6,129 @@ pub type Name = Text
   where not it.is_blank() and it.chars.all(char => not char.is_unsafe_to_print()),
     "can't be blank, or have a control character"
 
-// No real line comes near this limit, which keeps the arithmetic from overflowing.
+// No real line comes near these limits, which keep the arithmetic from overflowing.
 pub type Meters = Decimal(2) where 0.01 <= it <= 10_000
+pub type Seconds = Int where 0 <= it <= 86_400
 
 pub data Station { name: Name, worker: Name?, length: Meters, fixed_tools: List<Name> }
 
 // The facts about an assembly line that don't change when it's balanced.
-pub data Line { name: Name, stations: List<Station> } where stations.size > 0
+pub data Line {
+  name: Name,
+  models: List<Name>,
+  // These go wherever their task goes. Every other tool is fixed.
+  hand_tools: List<Name>,
+  stations: List<Station>,
+} where stations.size > 0
+
+pub data Task {
+  name: Name,
+  station: Size,
+  // One for each of the line's models.
+  seconds: List<Seconds>,
+  prerequisites: List<Name>,
+  tools: List<Name>,
+}
+
+// A station does its tasks in the order that they have in `tasks`.
+pub type Board { pub readonly line: Line, pub readonly tasks: List<Task> }
+  claim every task in @tasks { fits(task, @line) }
+  // Every prerequisite is on the board.
+  claim every task in @tasks {
+    every name in task.prerequisites { has_task(@tasks, name) }
+  }
+  // A task never comes before its prerequisites.
+  claim is_in_order(@tasks)
+  // A task is never at a station that lacks a fixed tool that it needs.
+  claim every task in @tasks { has_tools(@line, task, task.station) }
+
+spec fn fits(task: Task, line: Line) -> Bool {
+  task.station < line.stations.size and task.seconds.size == line.models.size
+}
+
+spec fn has_task(tasks: [Task], name: Str) -> Bool {
+  any task in tasks { task.name == name }
+}
+
+spec fn is_in_order(tasks: [Task]) -> Bool {
+  every later, task in tasks {
+    every earlier, other in tasks {
+      if task.prerequisites.has(other.name) {
+        other.station < task.station or (other.station == task.station and earlier < later)
+      }
+    }
+  }
+}
+
+spec fn has_tools(line: Line, task: Task, station: Int) -> Bool {
+  0 <= station < line.stations.size and every tool in task.tools {
+    line.hand_tools.has(tool) or line.stations[station].fixed_tools.has(tool)
+  }
+}
+
+pub type BrokenRule =
+  | unknown_prerequisite(task: Name, prerequisite: Name)
+  | out_of_order(task: Name, prerequisite: Name)
+  | missing_tool(task: Name, tool: Name, station: Name)
+
+pub fn BrokenRule.message(self) -> Text {
+  match self {
+    :unknown_prerequisite(task, name) => "\"{task}\" comes after \"{name}\", which isn't a task"
+    :out_of_order(task, prerequisite) => "\"{task}\" has to come after \"{prerequisite}\""
+    :missing_tool(task, tool, station) => "\"{task}\" needs \"{tool}\", which \"{station}\" lacks"
+  }
+}
+
+// Fails if the tasks, as they're placed, break a rule.
+pub fn Board.new(take line: Line, take tasks: List<Task>) -> Board {
+  require every task in tasks {
+    task.station < line.stations.size and task.seconds.size == line.models.size
+  }
+
+  claim if succeeds { result.line == line and result.tasks == tasks }
+
+  for at in 0..tasks.size {
+    line.check_tools(tasks[at], tasks[at].station)
+    check_prerequisites(tasks, at)
+  }
+
+  Board { line, tasks }
+}
+
+fn Line.check_tools(self, task: Task, station: Size) {
+  require station < @stations.size
+  claim succeeds == has_tools(self, task, station)
+
+  for tool in task.tools {
+    if not @hand_tools.has(tool) and not @stations[station].fixed_tools.has(tool) {
+      fail BrokenRule.missing_tool(task.name, tool, @stations[station].name)
+    }
+  }
+}
+
+fn check_prerequisites(tasks: [Task], at: Size) {
+  task = tasks[at]
+  for name in task.prerequisites {
+    if not tasks.any(other => other.name == name) {
+      fail BrokenRule.unknown_prerequisite(task.name, name)
+    }
+  }
+
+  for other_at, other in tasks {
+    if task.needs(other) and (other.station, other_at) >= (task.station, at) {
+      fail BrokenRule.out_of_order(task.name, other.name)
+    }
+  }
+}
+
+pub fn Task.needs(self, other: Task) -> Bool { @prerequisites.has(other.name) }
+
+// Returns the positions in `tasks` of a station's tasks, in working order.
+pub fn Board.lane(self, station: Size) -> List<Size> {
+  var lane = List<Size>()
+  for at, task in @tasks {
+    if task.station == station { lane.push(at) }
+  }
+
+  lane
+}

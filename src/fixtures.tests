@@ -2,10 +2,22 @@
 pub const small_plan = `
   {
     "line": "Doors",
+    "models": ["Base", "Lux"],
+    "hand_tools": ["Driver"],
     "stations": [
-      {"name": "Wiring", "worker": "Ana", "length_m": 7.5, "fixed_tools": ["Lift"]},
-      {"name": "Glass", "worker": "Raúl", "length_m": 7.5},
-      {"name": "Trim", "length_m": 6, "fixed_tools": ["Lift", "Press"]}
+      {"name": "Wiring", "worker": "Ana", "length_m": 7.5, "fixed_tools": ["Lift"], "tasks": [
+        {"name": "Harness", "seconds": {"Base": 25, "Lux": 25}},
+        {"name": "Speaker", "seconds": {"Lux": 40, "Base": 10},
+         "after": ["Harness"], "tools": ["Driver"]},
+        {"name": "Hinge", "seconds": {"Base": 5, "Lux": 5}, "tools": ["Lift"]}
+      ]},
+      {"name": "Glass", "worker": "Raúl", "length_m": 7.5, "tasks": [
+        {"name": "Window", "seconds": {"Base": 50, "Lux": 62}}
+      ]},
+      {"name": "Trim", "length_m": 6, "fixed_tools": ["Lift", "Press"], "tasks": [
+        {"name": "Panel", "seconds": {"Base": 30, "Lux": 35}, "after": ["Window"]},
+        {"name": "Badge", "seconds": {"Base": 0, "Lux": 10}, "tools": ["Press"]}
+      ]}
     ]
   }
   `

@@ -2,30 +2,49 @@
 // refused with a message that says where it is.
 import json { Json }
 import scan
-import ./board { Line, Meters, Name, Station }
+import ./board { Board, Line, Meters, Name, Seconds, Station, Task }
 
 type NonEmptyStations = List<PlanStation> where it.size > 0, "can't be empty"
 
-data Plan { line: Name, stations: NonEmptyStations }
+data Plan {
+  line: Name,
+  models: List<Name>,
+  hand_tools: List<Name> = [],
+  stations: NonEmptyStations,
+}
 
 data PlanStation {
   name: Name,
   worker: Name? = none,
   length_m: Meters,
   fixed_tools: List<Name> = [],
+  tasks: List<PlanTask> = [],
+}
+
+data PlanTask {
+  name: Name,
+  seconds: Map<Text, Seconds>,
+  after: List<Name> = [],
+  tools: List<Name> = [],
 }
 
 Plan is Json
 
 pub data InvalidPlan { reason: Text }
 
-pub fn parse(contents: Str) -> Line {
+pub fn parse(contents: Str) -> Board {
   plan = json.decode_strict<Plan>(contents) catch e {
     fail InvalidPlan { reason: with_line_number(e, contents) }
   }
 
-  require_unique("station", plan.stations.map(station => station.name))
-  Line { name: plan.line, stations: plan.stations.map(to_station) }
+  var tasks = List<Task>()
+  for at, station in plan.stations {
+    for task in station.tasks { tasks.push(to_task(task, at, plan.models)) }
+  }
+
+  require_unique("task", tasks.map(task => task.name))
+  line = to_line(plan)
+  Board.new(line, tasks) catch broken { fail InvalidPlan { reason: broken.message() } }
 }
 
 // The library gives a line number in only some of its messages.
@@ -45,6 +64,23 @@ fn require_unique(kind: Str, names: [Name]) {
   }
 }
 
+fn to_line(plan: Plan) -> Line {
+  require_unique("model", plan.models)
+  require_unique("station", plan.stations.map(station => station.name))
+  for tool in plan.hand_tools {
+    if plan.stations.any(station => station.fixed_tools.has(tool)) {
+      fail InvalidPlan { reason: "\"{tool}\" is both a hand tool and a fixed tool" }
+    }
+  }
+
+  Line {
+    name: plan.line,
+    models: plan.models,
+    hand_tools: plan.hand_tools,
+    stations: plan.stations.map(to_station),
+  }
+}
+
 fn to_station(station: PlanStation) -> Station {
   Station {
     name: station.name,
@@ -52,4 +88,22 @@ fn to_station(station: PlanStation) -> Station {
     length: station.length_m,
     fixed_tools: station.fixed_tools,
   }
+}
+
+// A missing time isn't taken as 0, since a station could then pass because of an oversight.
+fn to_task(task: PlanTask, station: Size, models: [Name]) -> Task {
+  for name, _ in task.seconds {
+    if not models.any(model => model == name) {
+      fail InvalidPlan { reason: "\"{task.name}\" has a time for \"{name}\", which isn't a model" }
+    }
+  }
+
+  var seconds = List<Seconds>()
+  for model in models {
+    time = task.seconds.get(model)
+      else fail InvalidPlan { reason: "\"{task.name}\" has no time for \"{model}\"" }
+    seconds.push(time)
+  }
+
+  Task { name: task.name, station, seconds, prerequisites: task.after, tools: task.tools }
 }

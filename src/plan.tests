@@ -8,7 +8,7 @@ fn mistake(text: Str, replacement: Str) -> Text {
 }
 
 test "stations are read in order" {
-  stations = parse(small_plan).stations
+  stations = parse(small_plan).line.stations
   expect stations.map(station => station.name) == ["Wiring", "Glass", "Trim"]
   expect stations[1] == Station { name: "Glass", worker: "Raúl", length: 7.5, fixed_tools: [] }
 }
@@ -16,8 +16,40 @@ test "stations are read in order" {
 test "a mistake in a station is named" {
   expect mistake("Glass", "Trim") == `two stations are named "Trim"`
   expect mistake(`"length_m": 6`, `"length_m": 0`)
-    == `line 6: "stations[2].length_m": must be 0.01 to 10000`
-  expect mistake("fixed_tools", "fixed_tool").contains("line 4: fixed_tool isn't allowed here")
+    == `line 15: "stations[2].length_m": must be 0.01 to 10000`
+  expect mistake("fixed_tools", "fixed_tool").contains("line 6: fixed_tool isn't allowed here")
   expect mistake("Raúl", `Ra\fl`).ends_with("can't be blank, or have a control character")
-  expect mistake(`"Ana",`, `"Ana"`).contains("line 4")
+  expect mistake(`"Ana",`, `"Ana"`).contains("line 6")
+}
+
+test "a task's times follow the order of the models" {
+  expect parse(small_plan).tasks[1] == Task {
+    name: "Speaker",
+    station: 0,
+    seconds: [10, 40],
+    prerequisites: ["Harness"],
+    tools: ["Driver"],
+  }
+}
+
+test "a mistake in a task is named" {
+  expect mistake("Badge", "Panel") == `two tasks are named "Panel"`
+  expect mistake(`"Lux": 40, `, "") == `"Speaker" has no time for "Lux"`
+  expect mistake(`"Lux": 40`, `"Luxe": 40`)
+    == `"Speaker" has a time for "Luxe", which isn't a model`
+  expect mistake(`"Lux": 40`, `"Lux": -1`).ends_with("must be 0 to 86400")
+  expect mistake(`"Lux": 40`, `"Lux": 40, "Lux": 4`) != "accepted"
+  expect mistake(`["Base", "Lux"]`, `["Base", "Lux", "Lux"]`) == `two models are named "Lux"`
+}
+
+test "a plan that breaks a rule is refused" {
+  expect mistake(`["Harness"]`, `["Harnes"]`)
+    == `"Speaker" comes after "Harnes", which isn't a task`
+  expect mistake(`["Harness"]`, `["Window"]`) == `"Speaker" has to come after "Window"`
+  expect mistake(`["Harness"]`, `["Speaker"]`) == `"Speaker" has to come after "Speaker"`
+  expect mistake(`"after": ["Window"]`, `"after": ["Badge"]`) == `"Panel" has to come after "Badge"`
+  expect mistake(`"tools": ["Driver"]`, `"tools": ["Press"]`)
+    == `"Speaker" needs "Press", which "Wiring" lacks`
+  expect mistake(`"hand_tools": ["Driver"]`, `"hand_tools": ["Driver", "Lift"]`)
+    == `"Lift" is both a hand tool and a fixed tool`
 }

@@ -26,7 +26,10 @@ fn main() {
     input_permit: exec.any_input(),
   }
 
-  io.save("plan.json", `{"line": "Doors", "stations": [{"name": "Wiring", "length_m": 6}]}`)
+  io.save(
+    "plan.json",
+    `{"line": "Doors", "models": [], "stations": [{"name": "Wiring", "length_m": 6}]}`,
+  )
   :started(child) = exec.start("{program} plan.json", options) else panic("it didn't start")
   terminal = Exec.stream(child, :input) else panic("it has no terminal")
   var screen = tui.Pane.new(80, 24, 0)
