@@ -41,6 +41,16 @@ pub type Board { pub readonly line: Line, pub readonly tasks: List<Task> }
   claim is_in_order(@tasks)
   // A task is never at a station that lacks a fixed tool that it needs.
   claim every task in @tasks { has_tools(@line, task, task.station) }
+  // Moving tasks never changes a model's total work.
+  claim every method {
+    @line == old @line and every model in 0..@line.models.size {
+      total_work(@tasks, model) == total_work(old @tasks, model)
+    }
+  }
+
+spec fn total_work(tasks: [Task], model: Int) -> Int {
+  tasks.sum(task => task.seconds.get(model) else 0)
+}
 
 spec fn fits(task: Task, line: Line) -> Bool {
   task.station < line.stations.size and task.seconds.size == line.models.size
@@ -131,4 +141,73 @@ pub fn Board.lane(self, station: Size) -> List<Size> {
   }
 
   lane
+}
+
+// Fails if the task would break a rule at another station, wherever it went in that lane.
+pub fn Board.check_move(self, at: Size, to: Size) {
+  require at < @tasks.size, to < @line.stations.size
+  claim succeeds == may_move(self, at, to)
+
+  task = @tasks[at]
+  @line.check_tools(task, to)
+  for other in @tasks {
+    if task.needs(other) and other.station > to {
+      fail BrokenRule.out_of_order(task.name, other.name)
+    }
+
+    if other.needs(task) and other.station < to {
+      fail BrokenRule.out_of_order(other.name, task.name)
+    }
+  }
+}
+
+spec fn may_move(board: Board, at: Int, to: Int) -> Bool {
+  0 <= at < board.tasks.size
+    and has_tools(board.line, board.tasks[at], to)
+    and every other in board.tasks {
+      (if board.tasks[at].prerequisites.has(other.name) { other.station <= to })
+        and (if other.prerequisites.has(board.tasks[at].name) { to <= other.station })
+    }
+}
+
+// Moves a task to another station, and returns its new position in `tasks`.
+//
+// A task that goes down the line is done first at its new station, since only tasks that wait for
+// it can be there. One that goes up the line is done last, after any prerequisites that are there.
+pub fn Board.move_task(edit self, at: Size, to: Size) -> Size {
+  require at < @tasks.size, to < @line.stations.size, to != @tasks[at].station
+  claim succeeds == may_move(old self, at, to)
+  claim if fails { self == old self }
+
+  // The task arrives unchanged, and the others stay as they were.
+  claim if succeeds {
+    result < @tasks.size
+      and @tasks[result] == Task { ..(old @tasks)[at], station: to }
+      and @tasks.without(result) == (old @tasks).without(at)
+  }
+
+  @check_move(at, to)
+  task = @tasks.remove(at)
+  new_at = if to > task.station { 0 } else { @tasks.size }
+  @tasks.insert(new_at, Task { ..task, station: to })
+  new_at
+}
+
+// Changes the order of two tasks that are done one straight after the other at a station.
+pub fn Board.swap_tasks(edit self, first: Size, second: Size) {
+  require first < second < @tasks.size, @tasks[first].station == @tasks[second].station
+  require every between in first + 1..second { @tasks[between].station != @tasks[first].station }
+  claim fails == (old @tasks)[second].prerequisites.has((old @tasks)[first].name)
+  claim if fails { self == old self }
+  claim if succeeds {
+    @tasks.size == old @tasks.size and every at, task in @tasks {
+      task == (old @tasks)[if at == first { second } else if at == second { first } else { at }]
+    }
+  }
+
+  if @tasks[second].needs(@tasks[first]) {
+    fail BrokenRule.out_of_order(@tasks[second].name, @tasks[first].name)
+  }
+
+  @tasks.swap(first, second)
 }

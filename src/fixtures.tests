@@ -1,3 +1,6 @@
+import ./board { Board }
+import ./plan
+
 // A plan that's small enough to work out by hand.
 pub const small_plan = `
   {
@@ -21,3 +24,17 @@ pub const small_plan = `
     ]
   }
   `
+
+pub fn small_board() -> Board {
+  plan.parse(small_plan) catch e { panic("{e.reason}") }
+}
+
+// Returns the names of each station's tasks, as in "Harness Speaker | Window".
+pub fn layout(board: Board) -> Text {
+  var lanes = List<Text>()
+  for station in 0..board.line.stations.size {
+    lanes.push(board.lane(station).map(at => board.tasks[at].name).join(" "))
+  }
+
+  lanes.join(" | ")
+}

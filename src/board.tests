@@ -1,0 +1,70 @@
+import ./fixtures { layout, small_board }
+
+fn Board.position(self, name: Str) -> Size {
+  @tasks.find_where(task => task.name == name) else panic("there's no such task")
+}
+
+fn Board.send(edit self, name: Str, to: Size) { _ = @move_task(@position(name), to) }
+
+test "a task goes first at a later station, and last at an earlier one" {
+  var board = small_board()
+  board.send("Speaker", 1)
+  board.send("Panel", 1)
+  expect layout(board) == "Harness Hinge | Speaker Window Panel | Badge"
+}
+
+test "a task can join its prerequisite or a task that waits for it, but can't pass either" {
+  var board = small_board()
+  expect board.send("Harness", 1) fails BrokenRule.out_of_order("Speaker", "Harness")
+  expect board.send("Panel", 0) fails BrokenRule.out_of_order("Panel", "Window")
+  board.send("Window", 2)
+  expect layout(board) == "Harness Speaker Hinge |  | Window Panel Badge"
+}
+
+test "a task can only go where its fixed tools are" {
+  var board = small_board()
+  expect board.send("Hinge", 1) fails BrokenRule.missing_tool("Hinge", "Lift", "Glass")
+  expect board.send("Badge", 0) fails BrokenRule.missing_tool("Badge", "Press", "Wiring")
+  board.send("Hinge", 2)
+  expect layout(board) == "Harness Speaker | Window | Hinge Panel Badge"
+}
+
+test "tasks at a station can be swapped, unless the second needs the first" {
+  var board = small_board()
+  expect board.swap_tasks(0, 1) fails BrokenRule.out_of_order("Speaker", "Harness")
+  board.swap_tasks(1, 2)
+  expect layout(board) == "Harness Hinge Speaker | Window | Panel Badge"
+}
+
+type SomeTask = Int where 0 <= it < 6
+type SomeStation = Int where 0 <= it < 3
+type Step = move(SomeTask, SomeStation) | delay(SomeTask)
+
+test "after any moves, a walk down the lanes builds a whole car in order" (steps: List<Step>) {
+  var board = small_board()
+  for step in steps {
+    match step {
+      :move(at, to) => if to != board.tasks[at].station {
+        _ = board.move_task(at, to) catch _ { 0 }
+      }
+      :delay(at) => if board.lane(board.tasks[at].station).first_where(other => other > at)
+          is some(next) {
+        board.swap_tasks(at, next) catch _ {}
+      }
+    }
+
+    var done = Set<Text>(), base = 0, lux = 0
+    for station_at, station in board.line.stations {
+      for at in board.lane(station_at) {
+        task = board.tasks[at]
+        expect task.prerequisites.all(name => done.has(name))
+        expect task.tools.all(tool => tool == "Driver" or station.fixed_tools.has(tool))
+        _ = done.add(task.name)
+        base += task.seconds[0]
+        lux += task.seconds[1]
+      }
+    }
+
+    expect (done.size, base, lux) == (6, 120, 177)
+  }
+}
