@@ -10,6 +10,9 @@ pub type Name = Text
 pub type Meters = Decimal(2) where 0.01 <= it <= 10_000
 pub type Seconds = Int where 0 <= it <= 86_400
 
+// The line's speed, as the seconds from one car to the next.
+pub type Cycle = Int where 1 <= it <= 86_400
+
 pub data Station { name: Name, worker: Name?, length: Meters, fixed_tools: List<Name> }
 
 // The facts about an assembly line that don't change when it's balanced.
@@ -19,7 +22,11 @@ pub data Line {
   // These go wherever their task goes. Every other tool is fixed.
   hand_tools: List<Name>,
   stations: List<Station>,
-} where stations.size > 0
+  // From the nose of one car to the nose of the next.
+  car_spacing: Meters,
+  // The model of each car, as a position in `models`.
+  sequence: List<Size>,
+} where stations.size > 0 and sequence.size > 0 and sequence.all(model => model < models.size)
 
 pub data Task {
   name: Name,
@@ -31,7 +38,7 @@ pub data Task {
 }
 
 // A station does its tasks in the order that they have in `tasks`.
-pub type Board { pub readonly line: Line, pub readonly tasks: List<Task> }
+pub type Board { pub readonly line: Line, pub readonly tasks: List<Task>, pub cycle: Cycle }
   claim every task in @tasks { fits(task, @line) }
   // Every prerequisite is on the board.
   claim every task in @tasks {
@@ -48,7 +55,7 @@ pub type Board { pub readonly line: Line, pub readonly tasks: List<Task> }
     }
   }
 
-spec fn total_work(tasks: [Task], model: Int) -> Int {
+pub spec fn total_work(tasks: [Task], model: Int) -> Int {
   tasks.sum(task => task.seconds.get(model) else 0)
 }
 
@@ -90,19 +97,21 @@ pub fn BrokenRule.message(self) -> Text {
 }
 
 // Fails if the tasks, as they're placed, break a rule.
-pub fn Board.new(take line: Line, take tasks: List<Task>) -> Board {
+pub fn Board.new(take line: Line, take tasks: List<Task>, cycle: Cycle) -> Board {
   require every task in tasks {
     task.station < line.stations.size and task.seconds.size == line.models.size
   }
 
-  claim if succeeds { result.line == line and result.tasks == tasks }
+  claim if succeeds {
+    result.line == line and result.tasks == tasks and result.cycle == cycle
+  }
 
   for at in 0..tasks.size {
     line.check_tools(tasks[at], tasks[at].station)
     check_prerequisites(tasks, at)
   }
 
-  Board { line, tasks }
+  Board { line, tasks, cycle }
 }
 
 fn Line.check_tools(self, task: Task, station: Size) {

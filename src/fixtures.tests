@@ -1,11 +1,15 @@
 import ./board { Board }
 import ./plan
 
-// A plan that's small enough to work out by hand.
+// A plan that's small enough to work out by hand. Wiring has 75 s of space, and 70 s of work on
+// a Lux, so it keeps up with one of those but not with two in a row.
 pub const small_plan = `
   {
     "line": "Doors",
+    "cycle_seconds": 60,
+    "car_spacing_m": 6,
     "models": ["Base", "Lux"],
+    "sequence": ["Base", "Lux", "Lux", "Lux", "Base"],
     "hand_tools": ["Driver"],
     "stations": [
       {"name": "Wiring", "worker": "Ana", "length_m": 7.5, "fixed_tools": ["Lift"], "tasks": [

@@ -2,13 +2,17 @@
 // refused with a message that says where it is.
 import json { Json }
 import scan
-import ./board { Board, Line, Meters, Name, Seconds, Station, Task }
+import ./board { Board, Cycle, Line, Meters, Name, Seconds, Station, Task }
 
+type NonEmptySequence = List<Name> where it.size > 0, "can't be empty"
 type NonEmptyStations = List<PlanStation> where it.size > 0, "can't be empty"
 
 data Plan {
   line: Name,
+  cycle_seconds: Cycle,
+  car_spacing_m: Meters,
   models: List<Name>,
+  sequence: NonEmptySequence,
   hand_tools: List<Name> = [],
   stations: NonEmptyStations,
 }
@@ -44,7 +48,9 @@ pub fn parse(contents: Str) -> Board {
 
   require_unique("task", tasks.map(task => task.name))
   line = to_line(plan)
-  Board.new(line, tasks) catch broken { fail InvalidPlan { reason: broken.message() } }
+  Board.new(line, tasks, plan.cycle_seconds) catch broken {
+    fail InvalidPlan { reason: broken.message() }
+  }
 }
 
 // The library gives a line number in only some of its messages.
@@ -73,11 +79,20 @@ fn to_line(plan: Plan) -> Line {
     }
   }
 
+  var sequence = List<Size>()
+  for at, name in plan.sequence {
+    model = plan.models.find(name)
+      else fail InvalidPlan { reason: "car {at + 1} is a \"{name}\", which isn't a model" }
+    sequence.push(model)
+  }
+
   Line {
     name: plan.line,
     models: plan.models,
     hand_tools: plan.hand_tools,
     stations: plan.stations.map(to_station),
+    car_spacing: plan.car_spacing_m,
+    sequence,
   }
 }
 

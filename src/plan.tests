@@ -16,10 +16,10 @@ test "stations are read in order" {
 test "a mistake in a station is named" {
   expect mistake("Glass", "Trim") == `two stations are named "Trim"`
   expect mistake(`"length_m": 6`, `"length_m": 0`)
-    == `line 15: "stations[2].length_m": must be 0.01 to 10000`
-  expect mistake("fixed_tools", "fixed_tool").contains("line 6: fixed_tool isn't allowed here")
+    == `line 18: "stations[2].length_m": must be 0.01 to 10000`
+  expect mistake("fixed_tools", "fixed_tool").contains("line 9: fixed_tool isn't allowed here")
   expect mistake("Raúl", `Ra\fl`).ends_with("can't be blank, or have a control character")
-  expect mistake(`"Ana",`, `"Ana"`).contains("line 6")
+  expect mistake(`"Ana",`, `"Ana"`).contains("line 9")
 }
 
 test "a task's times follow the order of the models" {
@@ -52,4 +52,11 @@ test "a plan that breaks a rule is refused" {
     == `"Speaker" needs "Press", which "Wiring" lacks`
   expect mistake(`"hand_tools": ["Driver"]`, `"hand_tools": ["Driver", "Lift"]`)
     == `"Lift" is both a hand tool and a fixed tool`
+}
+
+test "the line needs a speed, and a sequence of known models" {
+  expect parse(small_plan).line.sequence == [0, 1, 1, 1, 0]
+  expect mistake(`"Lux", "Base"]`, `"Lux", "Van"]`) == `car 5 is a "Van", which isn't a model`
+  expect mistake(`["Base", "Lux", "Lux", "Lux", "Base"]`, "[]").ends_with("can't be empty")
+  expect mistake(`"cycle_seconds": 60`, `"cycle_seconds": 0`).ends_with("must be 1 to 86400")
 }

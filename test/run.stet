@@ -8,6 +8,11 @@ import settings
 import tasks
 import extra/tui
 
+const plan = `
+  {"line": "Doors", "cycle_seconds": 60, "car_spacing_m": 6, "models": ["A"], "sequence": ["A"],
+   "stations": [{"name": "Wiring", "length_m": 6}]}
+  `
+
 // Plays the program's output on `screen`, which is a terminal emulator, until that shows `text`.
 fn wait_for(terminal: net.Conn, edit screen: tui.Pane, text: Str) {
   while not screen.frame(0).text().contains(text) {
@@ -26,10 +31,7 @@ fn main() {
     input_permit: exec.any_input(),
   }
 
-  io.save(
-    "plan.json",
-    `{"line": "Doors", "models": [], "stations": [{"name": "Wiring", "length_m": 6}]}`,
-  )
+  io.save("plan.json", plan)
   :started(child) = exec.start("{program} plan.json", options) else panic("it didn't start")
   terminal = Exec.stream(child, :input) else panic("it has no terminal")
   var screen = tui.Pane.new(80, 24, 0)

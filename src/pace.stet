@@ -1,0 +1,113 @@
+// Runs the planned sequence of cars past a station, to see whether its worker keeps up.
+//
+// A car enters the station every cycle, and stays in it for the station's space. The worker walks
+// along with it, and what she hasn't finished when the next car enters makes her start that late.
+import ./board { Board, Cycle, Task, total_work }
+
+// One car's visit to a station, in seconds.
+pub data Visit {
+  // How long the car has been in the station when work on it starts.
+  late_start: Int,
+  work: Int,
+  // What's unfinished when the next car enters.
+  carried: Int,
+  // What's unfinished when this car leaves the worker's space.
+  overrun: Int,
+}
+
+// How one station gets on with the whole sequence.
+pub data Pace {
+  // The whole seconds for which a car is in the station.
+  space: Int,
+  work_by_model: List<Int>,
+  // One for each car.
+  visits: List<Visit>,
+}
+
+pub fn Visit.finish(self) -> Int { @late_start + @work }
+
+pub fn Pace.overrun_count(self) -> Size { @visits.count(visit => visit.overrun > 0) }
+
+pub fn Pace.passes(self) -> Bool { @visits.all(visit => visit.overrun == 0) }
+
+pub fn at_station(board: Board, station: Size) -> Pace {
+  require station < board.line.stations.size
+  spec works = work_by_car(board, station)
+  claim result.work_by_model.size == board.line.models.size
+  claim every model, work in result.work_by_model {
+    work == station_work(board.tasks, station, model)
+  }
+
+  claim are_visits(result.visits, works, board.cycle, result.space)
+
+  // A station passes exactly if every car is finished before it has traveled the station's length.
+  claim result.passes() == every car, work in works {
+    is_in_station(board, station, backlog(works[..car], board.cycle) + work)
+  }
+
+  // Work is in whole seconds, so rounding down doesn't change whether it fits.
+  space = board.cycle * board.line.stations[station].length.units / board.line.car_spacing.units
+  work_by_model = work_at(board, station)
+  visits = run_cars(board.line.sequence.map(model => work_by_model[model]), board.cycle, space)
+  Pace { space, work_by_model, visits }
+}
+
+pub fn at_every_station(board: Board) -> List<Pace> {
+  List.filled_by(board.line.stations.size, station => at_station(board, station))
+}
+
+fn work_at(board: Board, station: Size) -> List<Int> {
+  claim result.size == board.line.models.size
+  claim every model, work in result { work == station_work(board.tasks, station, model) }
+
+  tasks = board.tasks.filter(task => task.station == station)
+  List.filled_by(board.line.models.size, model => tasks.sum(task => task.seconds[model]))
+}
+
+fn run_cars(works: [Int], cycle: Cycle, space: Int) -> List<Visit> {
+  claim are_visits(result, works, cycle, space)
+
+  var visits = List<Visit>(), late_start = 0
+  for car, work in works {
+    invariant late_start == backlog(works[..car], cycle)
+    invariant are_visits(visits, works[..car], cycle, space)
+
+    finish = late_start + work
+    carried = max(finish - cycle, 0)
+    visits.push(Visit { late_start, work, carried, overrun: max(finish - space, 0) })
+    late_start = carried
+  }
+
+  visits
+}
+
+spec fn station_work(tasks: [Task], station: Int, model: Int) -> Int {
+  total_work(tasks.filter(task => task.station == station), model)
+}
+
+spec fn work_by_car(board: Board, station: Int) -> [Int] {
+  board.line.sequence.map(model => station_work(board.tasks, station, model))
+}
+
+// The seconds that are unfinished after these cars, when the next one enters.
+spec fn backlog(works: [Int], cycle: Int) -> Int {
+  claim result >= 0
+
+  last = works.last() else return 0
+  max(backlog(works[..works.size - 1], cycle) + last - cycle, 0)
+}
+
+spec fn are_visits(visits: [Visit], works: [Int], cycle: Int, space: Int) -> Bool {
+  visits.size == works.size and every car, visit in visits {
+    visit.work == works[car]
+      and visit.late_start == backlog(works[..car], cycle)
+      and visit.carried == backlog(works[..car + 1], cycle)
+      and visit.overrun == max(visit.late_start + visit.work - space, 0)
+  }
+}
+
+// Whether a car is still in a station, this long after it entered. It moves one spacing each cycle.
+spec fn is_in_station(board: Board, station: Int, seconds: Int) -> Bool {
+  board.line.stations.get(station) is some(found)
+    and seconds * board.line.car_spacing.units <= board.cycle * found.length.units
+}
