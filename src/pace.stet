@@ -111,3 +111,41 @@ spec fn is_in_station(board: Board, station: Int, seconds: Int) -> Bool {
   board.line.stations.get(station) is some(found)
     and seconds * board.line.car_spacing.units <= board.cycle * found.length.units
 }
+
+// No work is lost or counted twice: a model's work at all the stations is the work of all its
+// tasks.
+pub proof fn stations_share_all_the_work(board: Board, model: Int) {
+  claim range_list(0, board.line.stations.size)
+      .sum(station => station_work(board.tasks, station, model))
+    == total_work(board.tasks, model)
+
+  work_of_first_stations(board.tasks, board.line.stations.size, model)
+}
+
+proof fn work_of_first_stations(tasks: [Task], count: Int, model: Int) {
+  require count >= 0
+  claim range_list(0, count).sum(station => station_work(tasks, station, model))
+    == total_work(tasks.filter(task => task.station < count), model)
+
+  if count > 0 { work_of_first_stations(tasks, count - 1, model) }
+}
+
+// This says what passing means with no mention of carrying seconds over. If a station passes, then
+// the work of any run of cars fits between the first one entering and the last one leaving.
+pub proof fn passing_leaves_time_for_any_run(board: Board, station: Size, first: Size, last: Size) {
+  require station < board.line.stations.size, first <= last < board.line.sequence.size
+
+  spec works = work_by_car(board, station)
+  claim if at_station(board, station).passes() {
+    is_in_station(board, station, works[first..=last].sum() - (last - first) * board.cycle)
+  }
+
+  backlog_covers_run(works, board.cycle, first, last)
+}
+
+proof fn backlog_covers_run(works: [Int], cycle: Int, first: Int, last: Int) {
+  require 0 <= first <= last <= works.size
+  claim backlog(works[..last], cycle) >= works[first..last].sum() - (last - first) * cycle
+
+  if first < last { backlog_covers_run(works, cycle, first, last - 1) }
+}
