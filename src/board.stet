@@ -125,6 +125,11 @@ fn Line.check_tools(self, task: Task, station: Size) {
   }
 }
 
+pub fn Line.has_tools_for(self, task: Task, station: Size) -> Bool {
+  @check_tools(task, station) catch _ { return false }
+  true
+}
+
 fn check_prerequisites(tasks: [Task], at: Size) {
   task = tasks[at]
   for name in task.prerequisites {
@@ -144,6 +149,9 @@ pub fn Task.needs(self, other: Task) -> Bool { @prerequisites.has(other.name) }
 
 // Returns the positions in `tasks` of a station's tasks, in working order.
 pub fn Board.lane(self, station: Size) -> List<Size> {
+  claim every at, task in @tasks { result.has(at) == (task.station == station) }
+  claim every row in 1..result.size { result[row - 1] < result[row] }
+
   var lane = List<Size>()
   for at, task in @tasks {
     if task.station == station { lane.push(at) }
@@ -153,7 +161,7 @@ pub fn Board.lane(self, station: Size) -> List<Size> {
 }
 
 // Fails if the task would break a rule at another station, wherever it went in that lane.
-pub fn Board.check_move(self, at: Size, to: Size) {
+fn Board.check_move(self, at: Size, to: Size) {
   require at < @tasks.size, to < @line.stations.size
   claim succeeds == may_move(self, at, to)
 
@@ -168,6 +176,11 @@ pub fn Board.check_move(self, at: Size, to: Size) {
       fail BrokenRule.out_of_order(other.name, task.name)
     }
   }
+}
+
+pub fn Board.can_move(self, at: Size, to: Size) -> Bool {
+  @check_move(at, to) catch _ { return false }
+  true
 }
 
 spec fn may_move(board: Board, at: Int, to: Int) -> Bool {

@@ -42,3 +42,8 @@ pub fn layout(board: Board) -> Text {
 
   lanes.join(" | ")
 }
+
+pub const up = "\x1b[A"
+pub const down = "\x1b[B"
+pub const right = "\x1b[C"
+pub const left = "\x1b[D"

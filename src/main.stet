@@ -7,7 +7,7 @@ import screen_io { ScreenIo }
 import system
 import terminal
 import extra/term_ui as ui
-import ./board { Board }
+import ./app { App }
 import ./plan { InvalidPlan }
 import ./view
 
@@ -20,11 +20,11 @@ Options is cli.Cli { plan as "PLAN" }
 const time_to_stop = 5s
 
 // Takes over the terminal, runs the view until it ends, and then puts the terminal back.
-fn run_on_screen(edit board: Board) -> ui.Ending {
+fn run_on_screen(edit app: App) -> ui.Ending {
   (ending, received) = terminal.full_screen(time_to_stop, screen => with ScreenIo = screen.io() {
     options = ui.Options { uses_mouse: false, uses_alt: false }
-    ui.run(edit board, options, (edit draft, edit provider) => with ui.View = edit provider {
-      view.show(draft)
+    ui.run(edit app, options, (edit draft, edit provider) => with ui.View = edit provider {
+      view.show(edit draft)
     })
   })
 
@@ -37,14 +37,15 @@ fn report(message: Str) -> u8 { io.report(1, "balancer: {system.unquoted_line(me
 
 fn main() -> u8 {
   options = cli.read<Options>("balancer") catch e { return cli.report(e) }
-  var board = plan.parse(io.read_text(options.plan.path())) catch e {
+  board = plan.parse(io.read_text(options.plan.path())) catch e {
     return match e {
       io.Error(problem) => report("can't read the plan: {problem}")
       InvalidPlan(invalid) => report("the plan has a mistake: {invalid.reason}")
     }
   }
 
-  ending = run_on_screen(edit board) catch e { return report("can't use the terminal: {e}") }
+  var app = App.new(board)
+  ending = run_on_screen(edit app) catch e { return report("can't use the terminal: {e}") }
   match ending {
     :quit => 0
     :interrupted => 130  // as a shell reports Ctrl-C

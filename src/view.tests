@@ -1,10 +1,71 @@
 // A Session runs the view with no terminal.
-import ./fixtures { small_plan }
-import ./plan
+import ./fixtures { down, layout, left, right, small_board, up }
+
+fn render(edit session: ui.Session, edit app: App) -> tui.Frame {
+  session.render((edit provider) => with ui.View = edit provider { show(edit app) })
+}
+
+fn after_typing(keys: Str, size: (Int, Int) = (80, 24)) -> (App, Text) {
+  var app = App.new(small_board()), session = ui.Session.new(size)
+  session.send_keys(keys, uses_alt: false)
+  screen = render(edit session, edit app).text()
+  (app, screen)
+}
+
+fn layout_after(keys: Str) -> Text { layout(after_typing(keys).0.board) }
+fn screen_after(keys: Str) -> Text { after_typing(keys).1 }
 
 test "each station has a lane" {
-  board = plan.parse(small_plan)
-  var session = ui.Session.new((80, 24))
-  screen = session.render((edit provider) => with ui.View = edit provider { show(board) }).text()
+  screen = screen_after("")
   expect ["1 Wiring", "2 Glass", "3 Trim", "Raúl", "Harness"].all(text => screen.contains(text))
+}
+
+test "the selected task shows its times, its tools, its neighbors and where it can go" {
+  screen = screen_after(down)
+  expect screen.contains("Speaker: Base 10 s, Lux 40 s")
+  expect screen.contains("Can go to: 2, 3   Tools: Driver")
+  expect screen.contains("After: Harness (1)") and screen.contains("‹ Harness")
+  expect screen_after("").contains("Can go to: no other station")
+}
+
+test "the arrows move a task only while it's held" {
+  expect layout_after("{down}{right}") == layout(small_board())
+  expect layout_after("{down} {right}{down} {right}")
+    == "Harness Hinge | Window Speaker | Panel Badge"
+}
+
+test "a task skips stations that lack its fixed tool" {
+  expect layout_after("{down}{down} {right}") == "Harness Speaker | Window | Hinge Panel Badge"
+}
+
+test "a refused move says why" {
+  expect screen_after(" {right}").contains(`"Speaker" has to come after "Harness".`)
+  expect screen_after("{down} {up}").contains(`"Speaker" has to come after "Harness".`)
+  expect screen_after("{right}{right}{down} {left}")
+    .contains(`"Badge" needs "Press", which "Glass" lacks.`)
+}
+
+test "an empty lane can be selected, and has nothing to pick up" {
+  (app, screen) = after_typing("{right} {right} {left} ")
+  expect screen.contains("(no tasks)") and app.station == 1 and not app.is_holding
+}
+
+test "a small screen scrolls to the selected task" {
+  expect after_typing("{right}{right}{down}", (30, 14)).1.contains("*Badge")
+}
+
+test "any keys on a screen of any size keep a task selected" (
+  choices: List<u8>,
+  columns: u8,
+  rows: u8,
+) {
+  var app = App.new(small_board()), session = ui.Session.new((Int(columns), Int(rows)))
+  _ = render(edit session, edit app)
+  for choice in choices {
+    events = session.active_events()
+    session.send_event(events[choice % events.size])
+    _ = render(edit session, edit app)
+    expect app.selected() is not none
+      or (app.board.lane(app.station).is_empty() and not app.is_holding)
+  }
 }

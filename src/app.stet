@@ -1,0 +1,84 @@
+// The state of the interface, and what the supervisor can do to it. There are no ports here.
+import ./board { Board, BrokenRule }
+
+pub type Direction = left | right | up | down
+
+pub type Action =
+  // Moves the selection, and the task too if it's being held.
+  | go(Direction)
+  | pick_up
+  | put_down
+
+// What the last action had to say.
+pub type Notice = info(Text) | refusal(Text)
+
+pub type App {
+  pub readonly board: Board,
+  // The selection. In an empty lane, the row is 0.
+  pub readonly station: Size = 0,
+  pub readonly row: Size = 0,
+  pub readonly is_holding: Bool = false,
+  pub notice: Notice? = none,
+}
+
+pub fn App.new(take board: Board) -> App { App { board } }
+
+// Returns the selected task's position among the board's tasks, or none in an empty lane.
+pub fn App.selected(self) -> Size? { @board.lane(@station).get(@row) }
+
+pub fn App.apply(edit self, action: Action) {
+  @notice = none
+  match action {
+    :go(direction) => if @is_holding { @carry(direction) } else { @select_next(direction) }
+    :pick_up => @is_holding = @selected() is not none
+    :put_down => @is_holding = false
+  }
+}
+
+// Selects the nearest place to this one that's on the board.
+fn App.select_near(edit self, station: Int, row: Int) {
+  @station = station.clamp(0, @board.line.stations.size - 1)
+  @row = row.clamp(0, max(@board.lane(@station).size - 1, 0))
+}
+
+fn App.select_next(edit self, direction: Direction) {
+  match direction {
+    :left => @select_near(@station - 1, @row)
+    :right => @select_near(@station + 1, @row)
+    :up => @select_near(@station, @row - 1)
+    :down => @select_near(@station, @row + 1)
+  }
+}
+
+fn App.carry(edit self, direction: Direction) {
+  at = @selected() else panic("a task that's held is selected")
+  match direction {
+    :left => @carry_to_station(at, -1)
+    :right => @carry_to_station(at, 1)
+    :up => @carry_to_row(at, @row - 1)
+    :down => @carry_to_row(at, @row + 1)
+  } catch broken {
+    @notice = :refusal("{broken.message()}.")
+  }
+}
+
+fn App.carry_to_row(edit self, at: Size, row: Int) {
+  other = @board.lane(@station).get(row) else return
+  @board.swap_tasks(min(at, other), max(at, other))
+  @row = row
+}
+
+// Moves the task to the next station that has its fixed tools, however far away that is.
+fn App.carry_to_station(edit self, at: Size, step: Int) {
+  line = @board.line
+  var to = @station + step
+  if not 0 <= to < line.stations.size { return }
+
+  while 0 <= to < line.stations.size and not line.has_tools_for(@board.tasks[at], to) { to += step }
+
+  // If there's no such station, the next one is tried, so that the refusal names the tool.
+  if not 0 <= to < line.stations.size { to = @station + step }
+  new_at = @board.move_task(at, to)
+  @station = to
+  @row = @board.lane(to).find(new_at) else panic("a task is in its station's lane")
+}

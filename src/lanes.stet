@@ -1,0 +1,108 @@
+// The top of the screen: a lane of tasks for each station, and the details of the selected task.
+import extra/term_ui as ui
+import extra/tui { Style }
+import ./app { App }
+import ./board { Board, Task }
+import ./scrolling
+
+const min_lane_width = 26
+const faint = Style { dim: true }
+
+pub fn show(app: App) {
+  ui.with_size((columns, _) => {
+    room = max(columns / min_lane_width, 1)
+    (first, end) = scrolling.window(app.board.line.stations.size, app.station, room)
+    ui.row(height: :fill, () => for station in first..end { lane(app, station) })
+  })
+
+  task_details(app)
+}
+
+fn lane(app: App, at: Size) {
+  station = app.board.line.stations[at]
+  border = if at == app.station { Style { color: :cyan, bold: true } } else { faint }
+  ui.panel("{at + 1} {station.name}", width: :fill, height: :fill, border_style: border, () => {
+    ui.label(station.worker else "")
+    if not station.fixed_tools.is_empty() {
+      ui.label("* {station.fixed_tools.join(", ")}", style: Style { color: :blue })
+    }
+
+    ui.with_size((_, rows) => task_list(app, at, rows))
+  })
+}
+
+fn task_list(app: App, station: Size, rows: Size) {
+  tasks = app.board.lane(station)
+  is_selected = station == app.station
+  if tasks.is_empty() {
+    return ui.label("(no tasks)", style: Style { ..faint, reverse: is_selected })
+  }
+
+  // If they don't all fit, the last row counts the rest.
+  room = if tasks.size > rows > 1 { rows - 1 } else { rows }
+  (first, end) = scrolling.window(tasks.size, if is_selected { app.row } else { 0 }, room)
+  selected = app.selected()
+  for row in first..end { task_row(app, tasks[row], selected) }
+  if room < rows {
+    ui.label("  {first} above, {tasks.size - end} below", style: faint)
+  }
+}
+
+fn task_row(app: App, at: Size, selected: Size?) {
+  task = app.board.tasks[at]
+  (mark, style) = match selected {
+    some(other) if other == at and app.is_holding => ("↔", Style { color: :yellow, reverse: true })
+    some(other) if other == at => (" ", Style { reverse: true })
+    some(other) if app.board.tasks[other].needs(task) => ("‹", Style { color: :magenta })
+    some(other) if task.needs(app.board.tasks[other]) => ("›", Style { color: :magenta })
+    else => (" ", Style {})
+  }
+
+  is_fixed = task.tools.any(tool => not app.board.line.hand_tools.has(tool))
+  ui.row(style: style, () => {
+    ui.label("{mark}{if is_fixed { "*" } else { " " }}{task.name}", style: style, width: :fill)
+  })
+}
+
+fn task_details(app: App) {
+  ui.column(height: :fixed(3), () => {
+    at = app.selected() else return
+    board = app.board
+    task = board.tasks[at]
+    times = List.filled_by(
+      task.seconds.size,
+      model => "{board.line.models[model]} {task.seconds[model]} s",
+    )
+    fields([(task.name[..], times.join(", "))])
+    fields([("Can go to", open_stations(board, at)), ("Tools", task.tools.join(", "))])
+    fields([
+      ("‹ After", with_stations(board.tasks.filter(other => task.needs(other)))),
+      ("› Before", with_stations(board.tasks.filter(other => other.needs(task)))),
+    ])
+  })
+}
+
+// Shows titles and their values on one row, and leaves out those that have no value.
+fn fields(pairs: [(Str, Text)]) {
+  var runs = List<tui.Run>()
+  for (title, value) in pairs {
+    if value.is_empty() { continue }
+    runs.push(tui.Run { text: " {title}: ", style: Style { bold: true } })
+    runs.push(tui.Run { text: "{value}  " })
+  }
+
+  ui.styled_text(runs, wraps: false)
+}
+
+fn with_stations(tasks: [Task]) -> Text {
+  tasks.map(task => "{task.name} ({task.station + 1})").join(", ")
+}
+
+fn open_stations(board: Board, at: Size) -> Text {
+  var numbers = List<Text>()
+  for to in 0..board.line.stations.size {
+    if to != board.tasks[at].station and board.can_move(at, to) { numbers.push("{to + 1}") }
+  }
+
+  if numbers.is_empty() { "no other station" } else { numbers.join(", ") }
+}
