@@ -1,5 +1,6 @@
 // The state of the interface, and what the supervisor can do to it. There are no ports here.
-import ./board { Board, BrokenRule }
+import ./board { Board }
+import ./pace
 
 pub type Direction = left | right | up | down
 
@@ -8,6 +9,9 @@ pub type Action =
   | go(Direction)
   | pick_up
   | put_down
+  | previous_car
+  | next_car
+  | next_overrun
 
 // What the last action had to say.
 pub type Notice = info(Text) | refusal(Text)
@@ -17,6 +21,7 @@ pub type App {
   // The selection. In an empty lane, the row is 0.
   pub readonly station: Size = 0,
   pub readonly row: Size = 0,
+  pub readonly car: Size = 0,
   pub readonly is_holding: Bool = false,
   pub notice: Notice? = none,
 }
@@ -32,6 +37,9 @@ pub fn App.apply(edit self, action: Action) {
     :go(direction) => if @is_holding { @carry(direction) } else { @select_next(direction) }
     :pick_up => @is_holding = @selected() is not none
     :put_down => @is_holding = false
+    :previous_car => if @car > 0 { @car -= 1 }
+    :next_car => if @car + 1 < @board.line.sequence.size { @car += 1 }
+    :next_overrun => @select_next_overrun()
   }
 }
 
@@ -48,6 +56,26 @@ fn App.select_next(edit self, direction: Direction) {
     :up => @select_near(@station, @row - 1)
     :down => @select_near(@station, @row + 1)
   }
+}
+
+// Goes through the overruns a station at a time, and starts again after the last.
+fn App.select_next_overrun(edit self) {
+  var overruns = List<(Size, Size)>()
+  for station, found in pace.at_every_station(@board) {
+    for car, visit in found.visits {
+      if visit.overrun > 0 { overruns.push((station, car)) }
+    }
+  }
+
+  (station, car) = overruns.first_where(place => place > (@station, @car))
+    else overruns.first() else {
+      @notice = :info("Nobody overruns.")
+      return
+    }
+
+  @is_holding = false
+  @select_near(station, @row)
+  @car = car
 }
 
 fn App.carry(edit self, direction: Direction) {

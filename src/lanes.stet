@@ -3,31 +3,76 @@ import extra/term_ui as ui
 import extra/tui { Style }
 import ./app { App }
 import ./board { Board, Task }
+import ./pace { Pace }
 import ./scrolling
 
 const min_lane_width = 26
 const faint = Style { dim: true }
 
-pub fn show(app: App) {
+pub fn show(app: App, paces: [Pace]) {
   ui.with_size((columns, _) => {
     room = max(columns / min_lane_width, 1)
     (first, end) = scrolling.window(app.board.line.stations.size, app.station, room)
-    ui.row(height: :fill, () => for station in first..end { lane(app, station) })
+    ui.row(height: :fill, () => for station in first..end { lane(app, station, paces[station]) })
   })
 
   task_details(app)
 }
 
-fn lane(app: App, at: Size) {
+fn lane(app: App, at: Size, pace: Pace) {
   station = app.board.line.stations[at]
   border = if at == app.station { Style { color: :cyan, bold: true } } else { faint }
   ui.panel("{at + 1} {station.name}", width: :fill, height: :fill, border_style: border, () => {
-    ui.label(station.worker else "")
+    ui.row(() => {
+      ui.label(station.worker else "", width: :fill)
+      verdict(pace)
+    })
+
     if not station.fixed_tools.is_empty() {
       ui.label("* {station.fixed_tools.join(", ")}", style: Style { color: :blue })
     }
 
     ui.with_size((_, rows) => task_list(app, at, rows))
+    gauge(pace, app.car)
+  })
+}
+
+fn verdict(pace: Pace) {
+  if not pace.passes() {
+    ui.label("✗ {pace.overrun_count().with_noun("overrun", "overruns")}", style: Style {
+      color: :red,
+      bold: true,
+    })
+  } else if pace.left_over() > 0 {
+    ui.label("✓ ends behind", style: Style { color: :yellow })
+  } else {
+    ui.label("✓ passes", style: Style { color: :green })
+  }
+}
+
+// Draws the worker's walk beside one car: her late start, her work, and any that's past her space.
+fn gauge(pace: Pace, car: Size) {
+  visit = pace.visits[car]
+  ui.row(gap: 1, () => {
+    ui.canvas(
+      height: :fixed(1),
+      (edit frame) => for column in 0..frame.columns {
+        // Each cell shows its last second, so that even the smallest overrun can be seen.
+        second = ((column + 1) * max(pace.space, visit.finish())).ceil_div(frame.columns)
+        (cell, style) = if second > pace.space {
+          ("▓", Style { color: :red })
+        } else if second > visit.finish() {
+          ("·", faint)
+        } else if second > visit.late_start {
+          ("█", Style { color: :green })
+        } else {
+          ("░", Style { color: :yellow })
+        }
+
+        frame.put(column, 0, cell, style)
+      },
+    )
+    ui.label("{visit.finish()}/{pace.space} s")
   })
 }
 
@@ -61,6 +106,7 @@ fn task_row(app: App, at: Size, selected: Size?) {
   is_fixed = task.tools.any(tool => not app.board.line.hand_tools.has(tool))
   ui.row(style: style, () => {
     ui.label("{mark}{if is_fixed { "*" } else { " " }}{task.name}", style: style, width: :fill)
+    ui.label(" {task.seconds[app.board.line.sequence[app.car]]}", style: style)
   })
 }
 

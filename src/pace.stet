@@ -30,6 +30,9 @@ pub fn Pace.overrun_count(self) -> Size { @visits.count(visit => visit.overrun >
 
 pub fn Pace.passes(self) -> Bool { @visits.all(visit => visit.overrun == 0) }
 
+// The seconds that are still unfinished a cycle after the last car entered.
+pub fn Pace.left_over(self) -> Int { @visits[@visits.size - 1].carried }
+
 pub fn at_station(board: Board, station: Size) -> Pace {
   require station < board.line.stations.size
   spec works = work_by_car(board, station)
@@ -53,6 +56,9 @@ pub fn at_station(board: Board, station: Size) -> Pace {
 }
 
 pub fn at_every_station(board: Board) -> List<Pace> {
+  claim result.size == board.line.stations.size
+  claim every station, pace in result { pace == at_station(board, station) }
+
   List.filled_by(board.line.stations.size, station => at_station(board, station))
 }
 

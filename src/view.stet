@@ -2,7 +2,9 @@
 import extra/term_ui as ui
 import extra/tui { Style }
 import ./app { Action, App }
+import ./chart
 import ./lanes
+import ./pace { Pace }
 
 const keys: List<(tui.Key, Action)> = [
   (:left, :go(:left)),
@@ -10,14 +12,37 @@ const keys: List<(tui.Key, Action)> = [
   (:up, :go(:up)),
   (:down, :go(:down)),
   (:escape, :put_down),
+  (:char(','), :previous_car),
+  (:char('.'), :next_car),
+  (:char('n'), :next_overrun),
 ]
 
 // This runs again after every key, so it changes the state only inside a handler.
 pub fn show(edit app: App) {
-  ui.label(" {app.board.line.name}", style: Style { bold: true })
-  lanes.show(app)
+  paces = pace.at_every_station(app.board)
+  header(app, paces)
+  ui.with_size((_, rows) => {
+    lanes.show(app, paces)
+    chart.show(app, paces, station_rows: max(rows / 3 - 1, 1))
+  })
+
   footer(app)
   handle_keys(edit app)
+}
+
+fn header(app: App, paces: [Pace]) {
+  failing = paces.count(each => not each.passes())
+  ui.row(() => {
+    ui.label(" {app.board.line.name}", style: Style { bold: true }, width: :fill)
+    if failing == 0 {
+      ui.label(" ✓ Every station passes ", style: Style { color: :green, reverse: true })
+    } else {
+      ui.label(" ✗ Overruns at {failing} of {paces.size} ", style: Style {
+        color: :red,
+        reverse: true,
+      })
+    }
+  })
 }
 
 fn footer(app: App) {
@@ -28,7 +53,7 @@ fn footer(app: App) {
       " ←→ other station  ↑↓ earlier, later  Space put down",
       style: Style { color: :yellow },
     )
-    none => ui.label(" Space pick up  q quit", style: Style { dim: true })
+    none => ui.label(" Space pick up  , . car  n next overrun  q quit", style: Style { dim: true })
   }
 }
 

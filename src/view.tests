@@ -45,13 +45,48 @@ test "a refused move says why" {
     .contains(`"Badge" needs "Press", which "Glass" lacks.`)
 }
 
+// Returns the words on the chart's row that begins with this text.
+fn chart_row(screen: Str, start: Str) -> Text {
+  row = screen.split_text("│").first_where(part => part.starts_with(start))
+    else return "no such row"
+  row.words().list().join(" ")
+}
+
+test "the chart shows who falls behind on which car" {
+  screen = screen_after("")
+  expect chart_row(screen, "Model") == "Model Base Lux Lux Lux Base"
+  expect chart_row(screen, "✗ 1") == "✗ 1 Wiring · 10 20! 30! 10"
+  expect chart_row(screen, "✓ 2") == "✓ 2 Glass · 2 4 6 ·"
+  expect screen.contains("✗ 2 overruns") and screen.contains("Overruns at 1 of 3")
+}
+
+test "a move that mends the overruns shows at once" {
+  screen = screen_after("{down}{down} {right}")
+  expect chart_row(screen, "✓ 1") == "✓ 1 Wiring · 5 10 15 ·"
+  expect screen.contains("Every station passes") and not screen.contains("✗")
+  expect screen_after("{down}{down} {right}n").contains("Nobody overruns.")
+}
+
+test "n goes around the overruns, and each is explained" {
+  expect screen_after("n")
+    .contains("Car 3, Lux: 10 s late + 70 s of work in 75 s of space. Overruns by 5 s.")
+  expect screen_after("nn").contains("Car 4, Lux: 20 s late")
+    and screen_after("nn").contains("90/75 s")
+  expect screen_after("nnn") == screen_after("n") and screen_after("{right}n") == screen_after("n")
+}
+
+test "the lanes show the times for the selected car" {
+  expect screen_after(",,").contains(" 50│") and screen_after(".").contains(" 62│")
+  expect screen_after(".......").contains("Car 5, Base")
+}
+
 test "an empty lane can be selected, and has nothing to pick up" {
   (app, screen) = after_typing("{right} {right} {left} ")
   expect screen.contains("(no tasks)") and app.station == 1 and not app.is_holding
 }
 
 test "a small screen scrolls to the selected task" {
-  expect after_typing("{right}{right}{down}", (30, 14)).1.contains("*Badge")
+  expect after_typing("{right}{right}{down}", (30, 20)).1.contains("*Badge")
 }
 
 test "any keys on a screen of any size keep a task selected" (

@@ -1,0 +1,100 @@
+// The bottom of the screen: how far behind each station is after each car of the sequence.
+import extra/term_ui as ui
+import extra/tui { Frame, Style }
+import ./app { App }
+import ./pace { Pace, Visit }
+import ./scrolling
+
+const title_width = 18
+const max_model_width = 10
+const heading_rows = 2
+
+// Shows at most `station_rows` stations.
+pub fn show(app: App, paces: [Pace], station_rows: Size) {
+  (first, end) = scrolling.window(paces.size, app.station, station_rows)
+  ui.panel(
+    "Seconds behind after each car (! is an overrun)",
+    height: :fit,
+    border_style: Style { dim: true },
+    () => {
+      ui.canvas(
+        height: :fixed(heading_rows + end - first),
+        (edit frame) => draw_grid(edit frame, app, paces, first, end),
+      )
+    },
+  )
+  explain(app, paces[app.station])
+}
+
+fn draw_grid(edit frame: Frame, app: App, paces: [Pace], first_station: Size, end_station: Size) {
+  line = app.board.line
+  width = cell_width(app, paces)
+  room = max((frame.columns - title_width) / width, 1)
+  (first_car, end_car) = scrolling.window(line.sequence.size, app.car, room)
+
+  frame.put(0, 0, "Car, of {line.sequence.size}", Style { dim: true })
+  frame.put(0, 1, "Model", Style { dim: true })
+  for station in first_station..end_station {
+    title = "{if paces[station].passes() { "✓" } else { "✗" }} {station + 1} {line.stations[station].name}"
+    style = Style {
+      color: if paces[station].passes() { :usual } else { :red },
+      bold: station == app.station,
+    }
+
+    frame.put(0, heading_rows + station - first_station, tui.truncate(title, title_width), style)
+  }
+
+  for car in first_car..end_car {
+    column = title_width + (car - first_car) * width
+    heading = Style { bold: car == app.car, dim: car != app.car }
+    frame.put(column, 0, cell("{car + 1} ", width), heading)
+    frame.put(
+      column,
+      1,
+      cell("{tui.truncate(line.models[line.sequence[car]], max_model_width)} ", width),
+      heading,
+    )
+    for station in first_station..end_station {
+      (text, style) = describe(paces[station].visits[car])
+      is_selected = station == app.station and car == app.car
+      frame.put(column, heading_rows + station - first_station, cell(text, width), Style {
+        ..style,
+        reverse: is_selected,
+      })
+    }
+  }
+}
+
+// No number is ever cut short, and each cell ends in a column for its mark.
+fn cell_width(app: App, paces: [Pace]) -> Size {
+  var largest = app.board.line.sequence.size
+  for each in paces {
+    for visit in each.visits { largest = max(largest, visit.carried) }
+  }
+
+  var width = "{largest}".size + 1
+  for model in app.board.line.models {
+    width = max(width, min(tui.display_width(model), max_model_width))
+  }
+
+  width + 1
+}
+
+fn cell(text: Str, width: Size) -> Text { " ".repeat(width - tui.display_width(text)) + text }
+
+fn describe(visit: Visit) -> (Text, Style) {
+  if visit.overrun > 0 {
+    return ("{visit.carried}!", Style { color: :red, bold: true })
+  }
+
+  if visit.carried > 0 { return ("{visit.carried} ", Style { color: :yellow }) }
+  ("· ", Style { color: :green })
+}
+
+fn explain(app: App, pace: Pace) {
+  visit = pace.visits[app.car]
+  model = app.board.line.models[app.board.line.sequence[app.car]]
+  sum = "{visit.late_start} s late + {visit.work} s of work in {pace.space} s of space"
+  outcome = if visit.overrun > 0 { "Overruns by {visit.overrun} s" } else { "Keeps up" }
+  ui.label(" Car {app.car + 1}, {model}: {sum}. {outcome}.", style: describe(visit).1)
+}
