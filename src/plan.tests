@@ -1,4 +1,7 @@
 import ./fixtures { small_plan }
+import ./pace
+
+const example: Str = embed "../examples/trim-line.json"
 
 // Returns why the small plan is refused once some of its text is replaced.
 fn mistake(text: Str, replacement: Str) -> Text {
@@ -59,4 +62,20 @@ test "the line needs a speed, and a sequence of known models" {
   expect mistake(`"Lux", "Base"]`, `"Lux", "Van"]`) == `car 5 is a "Van", which isn't a model`
   expect mistake(`["Base", "Lux", "Lux", "Lux", "Base"]`, "[]").ends_with("can't be empty")
   expect mistake(`"cycle_seconds": 60`, `"cycle_seconds": 0`).ends_with("must be 1 to 86400")
+}
+
+fn failing_stations(board: Board) -> List<Int> {
+  paces = pace.at_every_station(board)
+  List.filled_by(paces.size, station => station).filter(station => not paces[station].passes())
+}
+
+test "the example has overruns that two moves mend" {
+  var board = parse(example)
+  expect failing_stations(board) == [1, 3]
+  for (name, to) in [("Sun visors", 3), ("Seat belts", 5)] {
+    at = board.tasks.find_where(task => task.name == name) else panic("there's no such task")
+    _ = board.move_task(at, to)
+  }
+
+  expect failing_stations(board).is_empty()
 }
