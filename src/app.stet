@@ -1,5 +1,5 @@
 // The state of the interface, and what the supervisor can do to it. There are no ports here.
-import ./board { Board }
+import ./board { Board, Cycle }
 import ./pace
 
 pub type Direction = left | right | up | down
@@ -12,9 +12,15 @@ pub type Action =
   | previous_car
   | next_car
   | next_overrun
+  | speed_up
+  | slow_down
+  | undo
 
 // What the last action had to say.
 pub type Notice = info(Text) | refusal(Text)
+
+// A board as it was before a change, with the selection that it had.
+type Snapshot { board: Frozen<Board>, station: Size, row: Size }
 
 pub type App {
   pub readonly board: Board,
@@ -24,6 +30,7 @@ pub type App {
   pub readonly car: Size = 0,
   pub readonly is_holding: Bool = false,
   pub notice: Notice? = none,
+  history: List<Snapshot> = [],
 }
 
 pub fn App.new(take board: Board) -> App { App { board } }
@@ -33,6 +40,7 @@ pub fn App.selected(self) -> Size? { @board.lane(@station).get(@row) }
 
 pub fn App.apply(edit self, action: Action) {
   @notice = none
+  before = Snapshot { board: Frozen.of(@board), station: @station, row: @row }
   match action {
     :go(direction) => if @is_holding { @carry(direction) } else { @select_next(direction) }
     :pick_up => @is_holding = @selected() is not none
@@ -40,6 +48,29 @@ pub fn App.apply(edit self, action: Action) {
     :previous_car => if @car > 0 { @car -= 1 }
     :next_car => if @car + 1 < @board.line.sequence.size { @car += 1 }
     :next_overrun => @select_next_overrun()
+    :speed_up => @change_cycle(-1)
+    :slow_down => @change_cycle(1)
+    :undo => return @undo()
+  }
+
+  if @board != before.board.value { @history.push(before) }
+}
+
+fn App.undo(edit self) {
+  last = @history.pop() else {
+    @notice = :info("There's nothing to undo.")
+    return
+  }
+
+  @board = last.board.value
+  @is_holding = false
+  @select_near(last.station, last.row)
+}
+
+fn App.change_cycle(edit self, seconds: Int) {
+  @board.cycle = Cycle.of(@board.cycle + seconds) else {
+    @notice = :refusal("The line can't run at a car every {@board.cycle + seconds} s.")
+    return
   }
 }
 
@@ -92,6 +123,8 @@ fn App.carry(edit self, direction: Direction) {
 
 fn App.carry_to_row(edit self, at: Size, row: Int) {
   other = @board.lane(@station).get(row) else return
+
+  // allow(slow-guard): checking that they're neighbors is one pass over the tasks for each key.
   @board.swap_tasks(min(at, other), max(at, other))
   @row = row
 }

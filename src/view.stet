@@ -5,6 +5,7 @@ import ./app { Action, App }
 import ./chart
 import ./lanes
 import ./pace { Pace }
+import ./wording
 
 const keys: List<(tui.Key, Action)> = [
   (:left, :go(:left)),
@@ -15,6 +16,9 @@ const keys: List<(tui.Key, Action)> = [
   (:char(','), :previous_car),
   (:char('.'), :next_car),
   (:char('n'), :next_overrun),
+  (:char('+'), :speed_up),
+  (:char('-'), :slow_down),
+  (:char('u'), :undo),
 ]
 
 // This runs again after every key, so it changes the state only inside a handler.
@@ -34,6 +38,7 @@ fn header(app: App, paces: [Pace]) {
   failing = paces.count(each => not each.passes())
   ui.row(() => {
     ui.label(" {app.board.line.name}", style: Style { bold: true }, width: :fill)
+    ui.label(" {wording.line_speed(app.board.cycle)}  ")
     if failing == 0 {
       ui.label(" ✓ Every station passes ", style: Style { color: :green, reverse: true })
     } else {
@@ -53,7 +58,10 @@ fn footer(app: App) {
       " ←→ other station  ↑↓ earlier, later  Space put down",
       style: Style { color: :yellow },
     )
-    none => ui.label(" Space pick up  , . car  n next overrun  q quit", style: Style { dim: true })
+    none => ui.label(
+      " Space pick up  , . car  n next overrun  + - speed  u undo  q quit",
+      style: Style { dim: true },
+    )
   }
 }
 

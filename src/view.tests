@@ -80,6 +80,27 @@ test "the lanes show the times for the selected car" {
   expect screen_after(".......").contains("Car 5, Base")
 }
 
+test "a faster line leaves less space, and a slower one more" {
+  expect screen_after("").contains("a car every 60 s, 60.0 an hour")
+  expect screen_after("+++").contains("a car every 57 s, 63.2 an hour")
+  expect screen_after("+++").contains("in 71 s of space")
+    and screen_after("+++").contains("Overruns at 2 of 3")
+  expect screen_after("-----").contains("Every station passes")
+}
+
+test "the cycle can't go below a second" {
+  (app, screen) = after_typing("+".repeat(60))
+  expect app.board.cycle == 1 and screen.contains("can't run at a car every 0 s")
+}
+
+test "u takes back one change at a time, and skips keys that changed nothing" {
+  changes = "{down} {right}{down}+{down}."
+  expect after_typing("{changes}u").0.board.cycle == 60
+  expect layout_after("{changes}uu") == "Harness Hinge | Speaker Window | Panel Badge"
+  expect screen_after("{changes}uuu") == screen_after("{down}.")
+  expect screen_after("{changes}uuuu").contains("nothing to undo")
+}
+
 test "an empty lane can be selected, and has nothing to pick up" {
   (app, screen) = after_typing("{right} {right} {left} ")
   expect screen.contains("(no tasks)") and app.station == 1 and not app.is_holding
@@ -89,7 +110,7 @@ test "a small screen scrolls to the selected task" {
   expect after_typing("{right}{right}{down}", (30, 20)).1.contains("*Badge")
 }
 
-test "any keys on a screen of any size keep a task selected" (
+test "any keys on a screen of any size keep a task selected, and can be undone" (
   choices: List<u8>,
   columns: u8,
   rows: u8,
@@ -103,4 +124,7 @@ test "any keys on a screen of any size keep a task selected" (
     expect app.selected() is not none
       or (app.board.lane(app.station).is_empty() and not app.is_holding)
   }
+
+  for _ in choices { app.apply(:undo) }
+  expect app.board == small_board()
 }
