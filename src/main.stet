@@ -1,6 +1,6 @@
 // balancer PLAN
 //
-// Shows the board that PLAN holds, until the user quits.
+// Shows the board that PLAN holds, until the user quits, and saves each change there.
 import cli
 import io
 import screen_io { ScreenIo }
@@ -8,7 +8,8 @@ import system
 import terminal
 import extra/term_ui as ui
 import ./app { App }
-import ./plan { InvalidPlan }
+import ./plan
+import ./plan_file { PlanFile }
 import ./view
 
 // Divides assembly tasks among stations, and shows who falls behind.
@@ -19,12 +20,44 @@ Options is cli.Cli { plan as "PLAN" }
 // How long the program has to finish after a signal such as SIGTERM.
 const time_to_stop = 5s
 
+const save_interval = 500ms
+
+type State { app: App, file: PlanFile }
+
+// A save that fails is tried again, for as long as the board is open.
+fn autosave(edit state: State) {
+  if state.file.holds(state.app.board) and state.app.save_problem is none { return }
+  if ui.every("save", save_interval) {
+    state.app.save_problem = none
+    state.file.save(state.app.board) catch e {
+      advice = if e.is_conflict { " Press r to load it and drop your unsaved changes." } else { "" }
+      state.app.save_problem = "{e.message}.{advice}"
+    }
+  }
+}
+
+fn reload(edit state: State) {
+  changed = state.file.reload() catch e {
+    state.app.notice = :refusal("Not reloaded: {e.message}.")
+    return
+  }
+
+  if changed is some(board) {
+    state.app = App.new(board)
+    state.app.notice = :info("Reloaded the plan.")
+  } else {
+    state.app.notice = :info("Nobody else has changed the plan.")
+  }
+}
+
 // Takes over the terminal, runs the view until it ends, and then puts the terminal back.
-fn run_on_screen(edit app: App) -> ui.Ending {
+fn run_on_screen(edit state: State) -> ui.Ending {
   (ending, received) = terminal.full_screen(time_to_stop, screen => with ScreenIo = screen.io() {
     options = ui.Options { uses_mouse: false, uses_alt: false }
-    ui.run(edit app, options, (edit draft, edit provider) => with ui.View = edit provider {
-      view.show(edit draft)
+    ui.run(edit state, options, (edit draft, edit provider) => with ui.View = edit provider {
+      view.show(edit draft.app)
+      if ui.is_pressed(:char('r')) { reload(edit draft) }
+      autosave(edit draft)
     })
   })
 
@@ -37,17 +70,19 @@ fn report(message: Str) -> u8 { io.report(1, "balancer: {system.unquoted_line(me
 
 fn main() -> u8 {
   options = cli.read<Options>("balancer") catch e { return cli.report(e) }
-  board = plan.parse(io.read_text(options.plan.path())) catch e {
-    return match e {
-      io.Error(problem) => report("can't read the plan: {problem}")
-      InvalidPlan(invalid) => report("the plan has a mistake: {invalid.reason}")
-    }
+  file = PlanFile.open(options.plan.path()) catch e { return report(e.message) }
+  var state = State { app: App.new(file.board), file }
+  code = match run_on_screen(edit state) {
+    :quit => u8(0)
+    :interrupted => 130  // as a shell reports Ctrl-C
+  } catch e {
+    report("can't use the terminal: {e}")
   }
 
-  var app = App.new(board)
-  ending = run_on_screen(edit app) catch e { return report("can't use the terminal: {e}") }
-  match ending {
-    :quit => 0
-    :interrupted => 130  // as a shell reports Ctrl-C
+  state.file.save(state.app.board) catch e {
+    Console.print(plan.format(state.app.board))
+    return report("your board is printed above, since it couldn't be saved: {e.message}")
   }
+
+  code
 }

@@ -1,9 +1,11 @@
 // These tests run the real main on a simulated machine.
 import extra/tui
 import server/scenarios {
-  CommandResult, HostProcess, becomes_true, run_command, start_command, write_file,
+  CommandResult, HostProcess, becomes_true, read_file, run_command, set_disk_fault, wait,
+  start_command, write_file,
 }
-import ./fixtures { small_plan }
+import ./board
+import ./fixtures { down, layout, right, small_plan }
 
 fn screen(app: HostProcess) -> Text {
   var pane = tui.Pane.new(80, 24, 0)
@@ -48,5 +50,87 @@ test "it says why it can't start" with scenarios {
 
     write_file("plan.json", small_plan)
     expect run_command("plan.json").stderr.starts_with("balancer: can't use the terminal")
+  })
+}
+
+const hinge_to_trim = "{down}{down} {right} "
+const balanced = "Harness Speaker | Window | Hinge Panel Badge"
+
+fn saved_board() -> board.Board {
+  plan.parse(read_file("plan.json") else panic("the plan is gone"))
+}
+
+test "looking at a board leaves its file as it was" with scenarios {
+  scenarios.run(main, autostart: false, () => {
+    write_file("plan.json", small_plan)
+    expect exit_code_after(open_board(), "{down}n.q") == 0
+    expect read_file("plan.json") == small_plan
+  })
+}
+
+test "a change is saved however the program ends" with scenarios {
+  scenarios.run(main, autostart: false, () => {
+    write_file("plan.json", small_plan)
+    expect exit_code_after(open_board(), "{hinge_to_trim}q") == 0
+    expect layout(saved_board()) == balanced
+
+    stopped = open_board()
+    press(stopped, "+", "every 59 s")
+    stopped.signal(:term)
+    expect stopped.wait_for_exit(1s) is not none and saved_board().cycle == 59
+
+    killed = open_board()
+    press(killed, "+", "every 58 s")
+    wait(1s)
+    killed.signal(:kill)
+    expect saved_board().cycle == 58
+  })
+}
+
+test "two boards on one plan can't overwrite each other" with scenarios {
+  scenarios.run(main, autostart: false, () => {
+    write_file("plan.json", small_plan)
+    (first, second) = (open_board(), open_board())
+    first.type_text("+")
+    second.type_text("-")
+    wait(2s)
+
+    expect saved_board().cycle is 59 | 61
+    (winner, loser) = if saved_board().cycle == 59 { (first, second) } else { (second, first) }
+    expect screen(loser).contains("Not saved: someone else")
+      and not screen(winner).contains("Not saved")
+
+    press(loser, "r", "every {saved_board().cycle} s")
+    expect not screen(loser).contains("Not saved")
+    expect exit_code_after(winner, "q") == 0 and exit_code_after(loser, "{hinge_to_trim}q") == 0
+    expect layout(saved_board()) == balanced
+  })
+}
+
+test "r keeps the board if the file is unchanged or has a mistake" with scenarios {
+  scenarios.run(main, autostart: false, () => {
+    write_file("plan.json", small_plan)
+    app = open_board()
+    press(app, "+r", "Nobody else has changed")
+    wait(1s)
+    write_file("plan.json", "half edited")
+    press(app, "r", "Not reloaded: the plan has a mistake")
+    expect exit_code_after(app, "+q") == 1 and app.terminal_output().contains(`"cycle_seconds": 58`)
+    expect read_file("plan.json") == "half edited"
+  })
+}
+
+test "a full disk is reported, and the save is made once there's room" with scenarios {
+  scenarios.run(main, autostart: false, () => {
+    write_file("plan.json", small_plan)
+    app = open_board()
+    set_disk_fault(:full)
+    press(app, hinge_to_trim, "Not saved")
+    expect read_file("plan.json") == small_plan
+
+    set_disk_fault(:ok)
+    wait(1s)
+    expect layout(saved_board()) == balanced and not screen(app).contains("Not saved")
+    expect exit_code_after(app, "q") == 0
   })
 }

@@ -32,7 +32,7 @@ data PlanTask {
   tools: List<Name> = [],
 }
 
-Plan is Json
+Plan is Json { is_saved = true }
 
 pub data InvalidPlan { reason: Text }
 
@@ -121,4 +121,37 @@ fn to_task(task: PlanTask, station: Size, models: [Name]) -> Task {
   }
 
   Task { name: task.name, station, seconds, prerequisites: task.after, tools: task.tools }
+}
+
+// Returns the text that `parse` reads as this board.
+pub fn format(board: Board) -> Text {
+  line = board.line
+  plan = Plan {
+    line: line.name,
+    cycle_seconds: board.cycle,
+    car_spacing_m: line.car_spacing,
+    models: line.models,
+    sequence: line.sequence.map(model => line.models[model]),
+    hand_tools: line.hand_tools,
+    stations: List.filled_by(line.stations.size, station => from_station(board, station)),
+  }
+
+  json.pretty(json.encode(plan)) + "\n"
+}
+
+fn from_station(board: Board, at: Size) -> PlanStation {
+  station = board.line.stations[at]
+  PlanStation {
+    name: station.name,
+    worker: station.worker,
+    length_m: station.length,
+    fixed_tools: station.fixed_tools,
+    tasks: board.lane(at).map(task => from_task(board.tasks[task], board.line.models)),
+  }
+}
+
+fn from_task(task: Task, models: [Name]) -> PlanTask {
+  var seconds = Map<Text, Seconds>()
+  for at, model in models { seconds[model] = task.seconds[at] }
+  PlanTask { name: task.name, seconds, after: task.prerequisites, tools: task.tools }
 }

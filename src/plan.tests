@@ -79,3 +79,17 @@ test "the example has overruns that two moves mend" {
 
   expect failing_stations(board).is_empty()
 }
+
+test "a board reads back as it was saved, after any moves" (moves: List<(u8, u8)>, cycle: Cycle) {
+  var board = parse(example)
+  board.cycle = cycle
+  for (task, station) in moves {
+    at = task % board.tasks.size
+    to = station % board.line.stations.size
+    if to != board.tasks[at].station and board.can_move(at, to) { _ = board.move_task(at, to) }
+  }
+
+  saved = parse(format(board))
+  expect saved.line == board.line and saved.cycle == cycle
+  expect saved.tasks == board.tasks.sorted_by(task => task.station)
+}

@@ -51,6 +51,10 @@ fn header(app: App, paces: [Pace]) {
 }
 
 fn footer(app: App) {
+  if app.save_problem is some(problem) {
+    ui.text(" Not saved: {problem}", style: Style { color: :red, reverse: true })
+  }
+
   match app.notice {
     some(:refusal(text)) => ui.text(" {text}", style: Style { color: :red, bold: true })
     some(:info(text)) => ui.text(" {text}", style: Style { color: :green })

@@ -1,0 +1,62 @@
+// Loads a plan and saves it again, without overwriting what someone else has put there meanwhile.
+import io
+import ./board { Board }
+import ./plan
+
+pub data Problem { message: Text, is_conflict: Bool = false }
+
+pub type PlanFile {
+  pub readonly path: Path,
+  // The board that was last loaded or saved.
+  pub readonly board: Board,
+  // What this program last found in the file, or put there.
+  contents: Text,
+  // The text of a save that failed, which may have reached the file all the same.
+  unconfirmed: Text? = none,
+}
+
+pub fn PlanFile.open(path: Path) -> PlanFile {
+  contents = io.read_text(path) catch e { fail Problem { message: "can't read the plan: {e}" } }
+  board = plan.parse(contents) catch e {
+    fail Problem { message: "the plan has a mistake: {e.reason}" }
+  }
+
+  PlanFile { path, board, contents }
+}
+
+// Returns the file's board if someone else has changed the file, and otherwise none.
+pub fn PlanFile.reload(edit self) -> Board? {
+  latest = PlanFile.open(@path)
+  if @is_ours(latest.contents) { return none }
+  self = latest
+  @board
+}
+
+pub fn PlanFile.holds(self, board: Board) -> Bool { @unconfirmed is none and @board == board }
+
+pub fn PlanFile.save(edit self, board: Board) {
+  if @holds(board) { return }
+
+  text = plan.format(board)
+  path = @path
+  io.update(path, found => {
+    if found is some(bytes) {
+      if not @is_ours(bytes) {
+        fail Problem { message: "someone else has changed the plan", is_conflict: true }
+      }
+
+      @contents = bytes.utf8() else panic("our own text is UTF-8")
+    }
+
+    @unconfirmed = text
+    copy text.bytes
+  }) catch io.Error(e) {
+    fail Problem { message: "{e}" }
+  }
+
+  self = PlanFile { path, board, contents: text }
+}
+
+fn PlanFile.is_ours(self, found: [u8]) -> Bool {
+  found == @contents.bytes or (@unconfirmed is some(text) and found == text.bytes)
+}
