@@ -2,9 +2,10 @@
 import extra/term_ui as ui
 import extra/tui { Style }
 import ./app { App }
-import ./board { Board, Task }
+import ./board { Board }
 import ./pace { Pace }
 import ./scrolling
+import ./wording
 
 const min_lane_width = 26
 const faint = Style { dim: true }
@@ -122,8 +123,8 @@ fn task_details(app: App) {
     fields([(task.name[..], times.join(", "))])
     fields([("Can go to", open_stations(board, at)), ("Tools", task.tools.join(", "))])
     fields([
-      ("‹ After", with_stations(board.tasks.filter(other => task.needs(other)))),
-      ("› Before", with_stations(board.tasks.filter(other => other.needs(task)))),
+      ("‹ After", wording.with_stations(board.tasks.filter(other => task.needs(other)))),
+      ("› Before", wording.with_stations(board.tasks.filter(other => other.needs(task)))),
     ])
   })
 }
@@ -138,10 +139,6 @@ fn fields(pairs: [(Str, Text)]) {
   }
 
   ui.styled_text(runs, wraps: false)
-}
-
-fn with_stations(tasks: [Task]) -> Text {
-  tasks.map(task => "{task.name} ({task.station + 1})").join(", ")
 }
 
 fn open_stations(board: Board, at: Size) -> Text {

@@ -1,4 +1,4 @@
-// balancer PLAN
+// balancer PLAN [--sheets FILE] [--print]
 //
 // Shows the board that PLAN holds, until the user quits, and saves each change there.
 import cli
@@ -7,22 +7,27 @@ import screen_io { ScreenIo }
 import system
 import terminal
 import extra/term_ui as ui
-import ./app { App }
+import ./app { App, Notice }
 import ./plan
 import ./plan_file { PlanFile }
+import ./sheets
 import ./view
 
 // Divides assembly tasks among stations, and shows who falls behind.
-data Options { plan: cli.File }
+data Options {
+  plan: cli.File,
+  sheets: cli.File?,  // where the key p writes the work sheets, if not work-sheets.txt
+  print: Bool,        // print the work sheets, and don't open the board
+}
 
-Options is cli.Cli { plan as "PLAN" }
+Options is cli.Cli { plan as "PLAN", sheets as "--sheets FILE" }
 
 // How long the program has to finish after a signal such as SIGTERM.
 const time_to_stop = 5s
 
 const save_interval = 500ms
 
-type State { app: App, file: PlanFile }
+type State { app: App, file: PlanFile, sheets_path: Path }
 
 // A save that fails is tried again, for as long as the board is open.
 fn autosave(edit state: State) {
@@ -50,6 +55,21 @@ fn reload(edit state: State) {
   }
 }
 
+fn write_sheets(state: State) -> Notice {
+  path = state.sheets_path
+  {
+    if io.is_same_file(path, state.file.path) {
+      return :refusal("The work sheets would overwrite the plan.")
+    }
+
+    io.save(path, sheets.all_stations(state.app.board))
+  } catch e {
+    return :refusal("Can't write the work sheets: {e}.")
+  }
+
+  :info("Wrote a work sheet for each station to {path.display()}.")
+}
+
 // Takes over the terminal, runs the view until it ends, and then puts the terminal back.
 fn run_on_screen(edit state: State) -> ui.Ending {
   (ending, received) = terminal.full_screen(time_to_stop, screen => with ScreenIo = screen.io() {
@@ -57,6 +77,7 @@ fn run_on_screen(edit state: State) -> ui.Ending {
     ui.run(edit state, options, (edit draft, edit provider) => with ui.View = edit provider {
       view.show(edit draft.app)
       if ui.is_pressed(:char('r')) { reload(edit draft) }
+      if ui.is_pressed(:char('p')) { draft.app.notice = write_sheets(draft) }
       autosave(edit draft)
     })
   })
@@ -71,7 +92,13 @@ fn report(message: Str) -> u8 { io.report(1, "balancer: {system.unquoted_line(me
 fn main() -> u8 {
   options = cli.read<Options>("balancer") catch e { return cli.report(e) }
   file = PlanFile.open(options.plan.path()) catch e { return report(e.message) }
-  var state = State { app: App.new(file.board), file }
+  if options.print {
+    io.write_stdout(sheets.all_stations(file.board)) catch e { return report("can't print: {e}") }
+    return 0
+  }
+
+  sheets_path: Path = if options.sheets is some(chosen) { chosen.path() } else { "work-sheets.txt" }
+  var state = State { app: App.new(file.board), file, sheets_path }
   code = match run_on_screen(edit state) {
     :quit => u8(0)
     :interrupted => 130  // as a shell reports Ctrl-C

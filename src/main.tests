@@ -19,8 +19,8 @@ fn press(app: HostProcess, keys: Str, expected: Str) {
   expect becomes_true(1s, () => screen(app).contains(expected))
 }
 
-fn open_board() -> HostProcess {
-  app = start_command("plan.json", has_terminal: true)
+fn open_board(arguments: Str = "plan.json") -> HostProcess {
+  app = start_command(arguments, has_terminal: true)
   press(app, "", "Wiring")
   app
 }
@@ -132,5 +132,30 @@ test "a full disk is reported, and the save is made once there's room" with scen
     wait(1s)
     expect layout(saved_board()) == balanced and not screen(app).contains("Not saved")
     expect exit_code_after(app, "q") == 0
+  })
+}
+
+test "p and --print give the same work sheets" with scenarios {
+  scenarios.run(main, autostart: false, () => {
+    write_file("plan.json", small_plan)
+    app = open_board()
+    press(app, "{hinge_to_trim}p", "Wrote a work sheet for each station to work-sheets.txt")
+    expect exit_code_after(app, "q") == 0
+
+    printed = run_command("plan.json --print")
+    expect printed.exit_code == 0 and read_file("work-sheets.txt") == printed.stdout
+    expect printed.stdout.count("PASSES") == 3
+
+    expect exit_code_after(open_board("plan.json --sheets monday.txt"), "pq") == 0
+    expect read_file("monday.txt") == printed.stdout
+  })
+}
+
+test "the work sheets never overwrite the plan" with scenarios {
+  scenarios.run(main, autostart: false, () => {
+    write_file("plan.json", small_plan)
+    app = open_board("plan.json --sheets ./plan.json")
+    press(app, "p", "would overwrite the plan")
+    expect exit_code_after(app, "q") == 0 and read_file("plan.json") == small_plan
   })
 }

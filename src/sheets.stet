@@ -1,0 +1,97 @@
+// The work sheet that's posted at each station, as plain text.
+import unicode
+import ./board { Board }
+import ./pace { Pace }
+import ./wording
+
+// Returns every station's sheet, with a form feed between them so that each starts a new page.
+pub fn all_stations(board: Board) -> Text {
+  List.filled_by(board.line.stations.size, station => one_station(board, station)).join("\x0c")
+}
+
+pub fn one_station(board: Board, station: Size) -> Text {
+  found = pace.at_station(board, station)
+  [heading(board, station, found), task_table(board, station, found), outcome(board, found)].join(
+    "\n"
+  )
+}
+
+fn heading(board: Board, at: Size, found: Pace) -> Text {
+  station = board.line.stations[at]
+  var text = "{board.line.name}: work sheet for station {at + 1}, {station.name}\n\n"
+  if station.worker is some(worker) { text.add("Worker:       {worker}\n") }
+  text.add("Line speed:   {wording.line_speed(board.cycle)}\n")
+  text.add("Space:        {station.length} m, or {found.space} s\n")
+  if not station.fixed_tools.is_empty() {
+    text.add("Fixed tools:  {station.fixed_tools.join(", ")}\n")
+  }
+
+  text
+}
+
+fn task_table(board: Board, station: Size, found: Pace) -> Text {
+  tasks = board.lane(station).map(at => board.tasks[at])
+  var rows: List<List<Text>> = [
+    ["", "Task, in seconds"] + board.line.models.map(model => "{model}"),
+  ]
+  for step, task in tasks {
+    rows.push(["{step + 1}.", "{task.name}"] + task.seconds.map(time => "{time}"))
+  }
+
+  rows.push(["", "Total"] + found.work_by_model.map(time => "{time}"))
+
+  // Tools and prerequisites go below their task, since columns for them would outgrow the page.
+  indent = " ".repeat("{tasks.size}.".size + 4)
+  var text = ""
+  for row, line in format_rows(rows).lines() {
+    text.add("{line}\n")
+    task = tasks.get(row - 1) else continue
+    if not task.tools.is_empty() { text.add("{indent}Tools: {task.tools.join(", ")}\n") }
+    if not task.prerequisites.is_empty() {
+      text.add(
+        "{indent}After: {wording.with_stations(board.tasks.filter(other => task.needs(other)))}\n"
+      )
+    }
+  }
+
+  text
+}
+
+fn outcome(board: Board, found: Pace) -> Text {
+  var text = if found.passes() {
+    "PASSES: keeps up on every car of the {found.visits.size} planned.\n"
+  } else {
+    "DOES NOT PASS: overruns on {found.overrun_count().with_noun("car", "cars")} of the {found.visits.size} planned.\n"
+  }
+
+  if found.left_over() > 0 {
+    text.add("Ends the sequence {found.left_over()} s behind.\n")
+  }
+
+  var rows: List<List<Text>> = [["Car", "Model", "Late start", "Work", "Carried over", "Overrun"]]
+  for car, visit in found.visits {
+    if visit.late_start == 0 and visit.carried == 0 and visit.overrun == 0 { continue }
+    model = board.line.models[board.line.sequence[car]]
+    overrun = if visit.overrun > 0 { "{visit.overrun}" } else { "-" }
+    rows.push([
+      "{car + 1}",
+      "{model}",
+      "{visit.late_start}",
+      "{visit.work}",
+      "{visit.carried}",
+      overrun,
+    ])
+  }
+
+  if rows.size > 1 { text.add("\nCars to watch, in seconds\n{format_rows(rows)}") }
+  text
+}
+
+// The second column has names, and the others have numbers.
+fn format_rows(rows: [List<Text>]) -> Text {
+  unicode.format_table(rows, List.filled_by(rows[0].size, column => if column == 1 {
+    unicode.Align.left
+  } else {
+    :right
+  }))
+}
