@@ -4,6 +4,8 @@ import ./pace
 
 pub type Direction = left | right | up | down
 
+pub type Screen = board | sheet | help
+
 pub type Action =
   // Moves the selection, and the task too if it's being held.
   | go(Direction)
@@ -15,6 +17,7 @@ pub type Action =
   | speed_up
   | slow_down
   | undo
+  | open(Screen)
 
 // What the last action had to say.
 pub type Notice = info(Text) | refusal(Text)
@@ -24,6 +27,7 @@ type Snapshot { board: Frozen<Board>, station: Size, row: Size }
 
 pub type App {
   pub readonly board: Board,
+  pub readonly screen: Screen = :board,
   // The selection. In an empty lane, the row is 0.
   pub readonly station: Size = 0,
   pub readonly row: Size = 0,
@@ -53,6 +57,7 @@ pub fn App.apply(edit self, action: Action) {
     :speed_up => @change_cycle(-1)
     :slow_down => @change_cycle(1)
     :undo => return @undo()
+    :open(screen) => (@screen, @is_holding) = (screen, false)
   }
 
   if @board != before.board.value { @history.push(before) }

@@ -3,11 +3,13 @@ import extra/term_ui as ui
 import extra/tui { Style }
 import ./app { Action, App }
 import ./chart
+import ./help
 import ./lanes
 import ./pace { Pace }
+import ./sheets
 import ./wording
 
-const keys: List<(tui.Key, Action)> = [
+const board_keys: List<(tui.Key, Action)> = [
   (:left, :go(:left)),
   (:right, :go(:right)),
   (:up, :go(:up)),
@@ -19,19 +21,67 @@ const keys: List<(tui.Key, Action)> = [
   (:char('+'), :speed_up),
   (:char('-'), :slow_down),
   (:char('u'), :undo),
+  (:char('w'), :open(:sheet)),
+  (:char('?'), :open(:help)),
 ]
+
+const sheet_keys: List<(tui.Key, Action)> = [
+  (:left, :go(:left)),
+  (:right, :go(:right)),
+  (:escape, :open(:board)),
+  (:char('w'), :open(:board)),
+]
+
+const help_keys: List<(tui.Key, Action)> = [(:escape, :open(:board)), (:char('?'), :open(:board))]
 
 // This runs again after every key, so it changes the state only inside a handler.
 pub fn show(edit app: App) {
   paces = pace.at_every_station(app.board)
   header(app, paces)
+  match app.screen {
+    :board => board_screen(edit app, paces)
+    :sheet => {
+      page("sheet {app.station}", sheets.one_station(app.board, app.station))
+      footer(app, "←→ other station  ↑↓ scroll  p write all sheets  Esc back")
+      handle_keys(edit app, sheet_keys)
+    }
+    :help => {
+      page("help", help.text)
+      footer(app, "↑↓ scroll  Esc back")
+      handle_keys(edit app, help_keys)
+    }
+  }
+
+  if ui.is_pressed(:char('q')) { ui.quit() }
+}
+
+fn board_screen(edit app: App, paces: [Pace]) {
   ui.with_size((_, rows) => {
     lanes.show(app, paces)
     chart.show(app, paces, station_rows: max(rows / 3 - 1, 1))
   })
 
-  footer(app)
-  handle_keys(edit app)
+  footer(
+    app,
+    if app.is_holding {
+      "←→ other station  ↑↓ earlier or later  Space put down"
+    } else {
+      "Space pick up  , . car  n overrun  + - speed  u undo  w sheet  ? help  q quit"
+    },
+  )
+
+  handle_keys(edit app, board_keys)
+  if ui.is_pressed(:char(' ')) or ui.is_pressed(:enter) {
+    app.apply(if app.is_holding { :put_down } else { :pick_up })
+  }
+}
+
+fn page(name: Str, text: Str) {
+  lines = text.lines()
+  ui.column(height: :fill, padding: (1, 0), () => {
+    ui.separator()
+    ui.scroll_list(name, lines.size, at => ui.text(lines[at]))
+  })
 }
 
 fn header(app: App, paces: [Pace]) {
@@ -50,7 +100,7 @@ fn header(app: App, paces: [Pace]) {
   })
 }
 
-fn footer(app: App) {
+fn footer(app: App, key_hints: Str) {
   if app.save_problem is some(problem) {
     ui.text(" Not saved: {problem}", style: Style { color: :red, reverse: true })
   }
@@ -58,25 +108,12 @@ fn footer(app: App) {
   match app.notice {
     some(:refusal(text)) => ui.text(" {text}", style: Style { color: :red, bold: true })
     some(:info(text)) => ui.text(" {text}", style: Style { color: :green })
-    none if app.is_holding => ui.label(
-      " ←→ other station  ↑↓ earlier, later  Space put down",
-      style: Style { color: :yellow },
-    )
-    none => ui.label(
-      " Space pick up  , . car  n next overrun  + - speed  u undo  q quit",
-      style: Style { dim: true },
-    )
+    none => ui.label(" {key_hints}", style: Style { dim: true })
   }
 }
 
-fn handle_keys(edit app: App) {
+fn handle_keys(edit app: App, keys: [(tui.Key, Action)]) {
   for (key, action) in keys {
     if ui.is_pressed(key) { app.apply(action) }
   }
-
-  if ui.is_pressed(:char(' ')) or ui.is_pressed(:enter) {
-    app.apply(if app.is_holding { :put_down } else { :pick_up })
-  }
-
-  if ui.is_pressed(:char('q')) { ui.quit() }
 }

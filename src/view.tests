@@ -101,6 +101,19 @@ test "u takes back one change at a time, and skips keys that changed nothing" {
   expect screen_after("{changes}uuuu").contains("nothing to undo")
 }
 
+test "w shows the work sheets, where the arrows turn pages and don't move a task" {
+  expect screen_after("w").contains("work sheet for station 1, Wiring")
+  expect screen_after("w{down.repeat(9)}").contains("5  Base")
+  expect screen_after("{down} w{right}").contains("work sheet for station 2, Glass")
+  expect layout_after("{down} w{right}") == layout(small_board())
+  expect screen_after("ww") == screen_after("")
+}
+
+test "? explains the keys and the marks" {
+  expect screen_after("?").contains("Go to the next overrun") and screen_after("?").contains("21!")
+  expect screen_after("??") == screen_after("")
+}
+
 test "an empty lane can be selected, and has nothing to pick up" {
   (app, screen) = after_typing("{right} {right} {left} ")
   expect screen.contains("(no tasks)") and app.station == 1 and not app.is_holding

@@ -1,0 +1,23 @@
+pub const text = """
+  Keys
+    arrows         Select a task.
+    Space, Enter   Pick it up, move it with the arrows, and put it down.
+    , .            Select the previous or the next car.
+    n              Go to the next overrun.
+    + -            Speed the line up or slow it down, by a second a car.
+    u              Undo. Changes are saved in the plan as you make them.
+    w              Show the station's work sheet.
+    p              Write every station's work sheet to a file, to print.
+    r              Reload the plan, after it has been edited elsewhere.
+    q              Quit.
+
+  In a lane, for the selected car
+    12             A task's seconds on that car.
+    *              A fixed tool, or a task that needs one.
+    ‹ ›            A task that has to come before or after the selected one.
+    ░░████▓▓ 77/70 A late start, the work, and any overrun. Here the worker
+                   finishes after 77 s, and the car leaves her space at 70.
+
+  In the chart
+    ·  7  21!      On time, 7 s behind, or 21 s behind after an overrun.
+  """
