@@ -12,8 +12,14 @@ const heading_rows = 2
 // Shows at most `station_rows` stations.
 pub fn show(app: App, paces: [Pace], station_rows: Size) {
   (first, end) = scrolling.window(paces.size, app.station, station_rows)
+  shown = if end - first < paces.size {
+    ", at stations {first + 1} to {end} of {paces.size}"
+  } else {
+    ""
+  }
+
   ui.panel(
-    "Seconds behind after each car (! is an overrun)",
+    "Seconds behind after each car (! is an overrun){shown}",
     height: :fit,
     border_style: Style { dim: true },
     () => {

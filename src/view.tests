@@ -123,6 +123,11 @@ test "a small screen scrolls to the selected task" {
   expect after_typing("{right}{right}{down}", (30, 20)).1.contains("*Badge")
 }
 
+test "the chart says when it has no room for every station" {
+  expect after_typing("{right}{right}", (80, 13)).1.contains("at stations 2 to 3 of 3")
+  expect not screen_after("").contains("at stations")
+}
+
 test "any keys on a screen of any size keep a task selected, and can be undone" (
   choices: List<u8>,
   columns: u8,
