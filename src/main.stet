@@ -1,4 +1,4 @@
-// balancer PLAN [--sheets FILE] [--print]
+// balancer PLAN [--sheets FILE | --print]
 //
 // Shows the board that PLAN holds, until the user quits, and saves each change there.
 import cli
@@ -18,7 +18,7 @@ data Options {
   plan: cli.File,
   sheets: cli.File?,  // where the key p writes the work sheets, if not work-sheets.txt
   print: Bool,        // print the work sheets, and don't open the board
-}
+} where not print or sheets is none, "--print writes to standard output, so it takes no --sheets"
 
 Options is cli.Cli { plan as "PLAN", sheets as "--sheets FILE" }
 

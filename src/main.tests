@@ -148,6 +148,7 @@ test "p and --print give the same work sheets" with scenarios {
 
     expect exit_code_after(open_board("plan.json --sheets monday.txt"), "pq") == 0
     expect read_file("monday.txt") == printed.stdout
+    expect run_command("plan.json --print --sheets monday.txt").exit_code == 2
   })
 }
 
