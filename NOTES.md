@@ -13,3 +13,16 @@
 4. A station passes only if it keeps up on every car in the sequence.
 5. A move that breaks no rule is allowed, and one that's refused changes nothing.
 6. Saving never damages my plan, or overwrites what someone else has changed in it.
+
+## Other rules
+- A task that's carried down the line is done first at its new station, and one that's carried up the line is done last. It skips stations that lack its fixed tools. Each step is a change, and Esc puts a task down where it is.
+- Finishing exactly at the edge of the space counts as keeping up. The space is shown in whole seconds, rounded down.
+- A task needs a time for every model, even if that's 0. Prerequisites and tools apply to all models alike.
+- Times are whole seconds from 0 to 86,400, and a cycle is at least 1. Lengths are from 0.01 to 10,000 m, to the centimeter.
+- Names are matched exactly. No two tasks, stations or models share one, and no tool is both a hand tool and a fixed one.
+- A plan that breaks a rule, has an unknown field or has no cars or stations isn't opened. The program says why, and exits with 1.
+- Tasks, stations and the sequence are edited in the plan's file, and not on the board.
+- A change is saved within about half a second, and at exit. Saving lays the JSON out afresh, and makes the file again if it was deleted.
+- A save that fails is shown and tried again. If it still fails at exit, the plan is printed on standard output, and the exit code is 1.
+- Reloading a plan that someone else has changed drops any unsaved changes, and the undo history.
+- `p` replaces the last file of work sheets, but never the plan. A station that doesn't pass still gets a sheet, which says so.
