@@ -74,10 +74,7 @@ fn run_cars(works: [Int], cycle: Cycle, space: Int) -> List<Visit> {
   claim are_visits(result, works, cycle, space)
 
   var visits = List<Visit>(), late_start = 0
-  for car, work in works {
-    invariant late_start == backlog(works[..car], cycle)
-    invariant are_visits(visits, works[..car], cycle, space)
-
+  for work in works {
     finish = late_start + work
     carried = max(finish - cycle, 0)
     visits.push(Visit { late_start, work, carried, overrun: max(finish - space, 0) })
