@@ -41,6 +41,8 @@ pub fn at_station(board: Board, station: Size) -> Pace {
     work == station_work(board.tasks, station, model)
   }
 
+  claim is_in_station(board, station, result.space)
+    and not is_in_station(board, station, result.space + 1)
   claim are_visits(result.visits, works, board.cycle, result.space)
 
   // A station passes exactly if every car is finished before it has traveled the station's length.
