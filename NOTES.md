@@ -13,9 +13,11 @@
 4. A station passes only if it keeps up on every car in the sequence.
 5. A move that breaks no rule is allowed, and one that's refused changes nothing.
 6. Saving never damages my plan, or overwrites what someone else has changed in it.
+7. The same plan always gives the same work sheets, whatever moves led to it.
 
 ## Other rules
 - A task that's carried down the line is done first at its new station, and one that's carried up the line is done last. It skips stations that lack its fixed tools. Each step is a change, and Esc puts a task down where it is.
+- A task's prerequisites are listed in the order that they're done on the line.
 - Finishing exactly at the edge of the space counts as keeping up. The space is shown in whole seconds, rounded down.
 - A task needs a time for every model, even if that's 0. Prerequisites and tools apply to all models alike.
 - Times are whole seconds from 0 to 86,400, and a cycle is at least 1. Lengths are from 0.01 to 10,000 m, to the centimeter.

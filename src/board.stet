@@ -37,9 +37,11 @@ pub data Task {
   tools: List<Name>,
 }
 
-// A station does its tasks in the order that they have in `tasks`.
+// `tasks` is in the order that a car meets them: by station, and then in that station's working
+// order. So a board keeps no trace of the moves that led to it, and looks the same once reloaded.
 pub type Board { pub readonly line: Line, pub readonly tasks: List<Task>, pub cycle: Cycle }
   claim every task in @tasks { fits(task, @line) }
+  claim is_by_station(@tasks)
   // Every prerequisite is on the board.
   claim every task in @tasks {
     every name in task.prerequisites { has_task(@tasks, name) }
@@ -61,6 +63,12 @@ pub spec fn total_work(tasks: [Task], model: Int) -> Int {
 
 spec fn fits(task: Task, line: Line) -> Bool {
   task.station < line.stations.size and task.seconds.size == line.models.size
+}
+
+pub spec fn is_by_station(tasks: [Task]) -> Bool {
+  every later, task in tasks {
+    every earlier in 0..later { tasks[earlier].station <= task.station }
+  }
 }
 
 spec fn has_task(tasks: [Task], name: Str) -> Bool {
@@ -102,6 +110,7 @@ pub fn Board.new(take line: Line, take tasks: List<Task>, cycle: Cycle) -> Board
     task.station < line.stations.size and task.seconds.size == line.models.size
   }
 
+  proved require is_by_station(tasks)
   claim if succeeds {
     result.line == line and result.tasks == tasks and result.cycle == cycle
   }
@@ -208,9 +217,18 @@ pub fn Board.move_task(edit self, at: Size, to: Size) -> Size {
       and @tasks.without(result) == (old @tasks).without(at)
   }
 
+  claim if succeeds {
+    every other_at, other in @tasks {
+      if other.station == to {
+        if to > (old @tasks)[at].station { result <= other_at } else { other_at <= result }
+      }
+    }
+  }
+
   @check_move(at, to)
   task = @tasks.remove(at)
-  new_at = if to > task.station { 0 } else { @tasks.size }
+  next_station = if to > task.station { to } else { to + 1 }
+  new_at = @tasks.find_where(other => other.station >= next_station) else @tasks.size
   @tasks.insert(new_at, Task { ..task, station: to })
   new_at
 }
@@ -232,4 +250,42 @@ pub fn Board.swap_tasks(edit self, first: Size, second: Size) {
   }
 
   @tasks.swap(first, second)
+}
+
+// A plan holds the line, its speed and each station's tasks. A board has nothing else that could
+// show on a work sheet or the screen.
+pub proof fn same_lanes_make_the_same_board(a: Board, b: Board) {
+  require a.line == b.line, a.cycle == b.cycle
+  require every station in 0..a.line.stations.size {
+    a.tasks.filter(task => task.station == station)
+      == b.tasks.filter(task => task.station == station)
+  }
+
+  claim a == b
+
+  same_first_lanes(a.tasks, b.tasks, a.line.stations.size)
+}
+
+proof fn same_first_lanes(a: [Task], b: [Task], count: Int) {
+  require is_by_station(a), is_by_station(b), count >= 0
+  require every station in 0..count {
+    a.filter(task => task.station == station) == b.filter(task => task.station == station)
+  }
+
+  claim a.filter(task => task.station < count) == b.filter(task => task.station < count)
+
+  if count > 0 {
+    same_first_lanes(a, b, count - 1)
+    last_lane_comes_last(a, count)
+    last_lane_comes_last(b, count)
+  }
+}
+
+proof fn last_lane_comes_last(tasks: [Task], count: Int) {
+  require is_by_station(tasks)
+  claim tasks.filter(task => task.station < count)
+    == tasks.filter(task => task.station < count - 1)
+      + tasks.filter(task => task.station == count - 1)
+
+  if tasks.size > 0 { last_lane_comes_last(tasks[..tasks.size - 1], count) }
 }

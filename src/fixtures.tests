@@ -1,6 +1,8 @@
 import ./board { Board }
 import ./plan
 
+pub const example: Str = embed "../examples/trim-line.json"
+
 // A plan that's small enough to work out by hand. Wiring has 75 s of space, and 70 s of work on
 // a Lux, so it keeps up with one of those but not with two in a row.
 pub const small_plan = `

@@ -5,7 +5,7 @@ import server/scenarios {
   start_command, write_file,
 }
 import ./board
-import ./fixtures { down, layout, right, small_plan }
+import ./fixtures { down, example, layout, right, small_plan }
 
 fn screen(app: HostProcess) -> Text {
   var pane = tui.Pane.new(80, 24, 0)
@@ -149,6 +149,22 @@ test "p and --print give the same work sheets" with scenarios {
     expect exit_code_after(open_board("plan.json --sheets monday.txt"), "pq") == 0
     expect read_file("monday.txt") == printed.stdout
     expect run_command("plan.json --print --sheets monday.txt").exit_code == 2
+  })
+}
+
+test "p and --print agree after a task's prerequisites have moved" with scenarios {
+  scenarios.run(main, autostart: false, () => {
+    write_file("plan.json", example)
+    app = open_board()
+
+    // These are README.md's two moves, of "Sun visors" and then "Seat belts".
+    carry_fourth_task = "{down.repeat(3)} {right}{right} "
+    press(app, "{right}{carry_fourth_task}{carry_fourth_task}", "Every station passes")
+    expect exit_code_after(app, "pq") == 0
+
+    printed = run_command("plan.json --print").stdout
+    expect printed.contains("After: Carpet (4), Seat belts (6)")
+    expect read_file("work-sheets.txt") == printed
   })
 }
 

@@ -1,7 +1,5 @@
-import ./fixtures { small_plan }
+import ./fixtures { example, small_plan }
 import ./pace
-
-const example: Str = embed "../examples/trim-line.json"
 
 // Returns why the small plan is refused once some of its text is replaced.
 fn mistake(text: Str, replacement: Str) -> Text {
@@ -89,7 +87,5 @@ test "a board reads back as it was saved, after any moves" (moves: List<(u8, u8)
     if to != board.tasks[at].station and board.can_move(at, to) { _ = board.move_task(at, to) }
   }
 
-  saved = parse(format(board))
-  expect saved.line == board.line and saved.cycle == cycle
-  expect saved.tasks == board.tasks.sorted_by(task => task.station)
+  expect parse(format(board)) == board
 }
