@@ -91,6 +91,13 @@ spec fn has_tools(line: Line, task: Task, station: Int) -> Bool {
   }
 }
 
+spec fn keeps_rules(line: Line, tasks: [Task]) -> Bool {
+  is_in_order(tasks) and every task in tasks {
+    has_tools(line, task, task.station)
+      and every name in task.prerequisites { has_task(tasks, name) }
+  }
+}
+
 pub type BrokenRule =
   | unknown_prerequisite(task: Name, prerequisite: Name)
   | out_of_order(task: Name, prerequisite: Name)
@@ -104,13 +111,14 @@ pub fn BrokenRule.message(self) -> Text {
   }
 }
 
-// Fails if the tasks, as they're placed, break a rule.
+// Fails exactly if the tasks, as they're placed, break a rule.
 pub fn Board.new(take line: Line, take tasks: List<Task>, cycle: Cycle) -> Board {
   require every task in tasks {
     task.station < line.stations.size and task.seconds.size == line.models.size
   }
 
   proved require is_by_station(tasks)
+  claim succeeds == keeps_rules(line, tasks)
   claim if succeeds {
     result.line == line and result.tasks == tasks and result.cycle == cycle
   }
@@ -250,6 +258,21 @@ pub fn Board.swap_tasks(edit self, first: Size, second: Size) {
   }
 
   @tasks.swap(first, second)
+}
+
+// `may_move` is no stricter than the rules. If a task can be put anywhere at a station without
+// breaking one, then it may move there.
+pub proof fn only_the_rules_stop_a_move(
+  board: Board,
+  at: Size,
+  to: Size,
+  moved: Board,
+  new_at: Size,
+) {
+  require at < board.tasks.size, new_at < moved.tasks.size, moved.line == board.line
+  require moved.tasks[new_at] == Task { ..board.tasks[at], station: to }
+  require moved.tasks.without(new_at) == board.tasks.without(at)
+  claim may_move(board, at, to)
 }
 
 // A plan holds the line, its speed and each station's tasks. A board has nothing else that could
