@@ -1,8 +1,11 @@
 // The state of the interface, and what the supervisor can do to it. There are no ports here.
-import ./board { Board, Cycle }
+import ./board { Board, Cycle, has_tools, is_moved, may_move }
 import ./pace
 
 pub type Direction = left | right | up | down
+
+// 1 is down the line, and -1 is up it.
+type Step = Int where it == 1 or it == -1
 
 pub type Screen = board | sheet | help
 
@@ -45,6 +48,9 @@ pub fn App.new(take board: Board) -> App { App { board } }
 pub fn App.selected(self) -> Size? { @board.lane(@station).get(@row) }
 
 pub fn App.apply(edit self, action: Action) {
+  claim if old @is_holding and action == :go(:left) { is_carried(old self, self, -1) }
+  claim if old @is_holding and action == :go(:right) { is_carried(old self, self, 1) }
+
   @notice = none
   before = Snapshot { board: Frozen.of(@board), station: @station, row: @row }
   match action {
@@ -136,17 +142,60 @@ fn App.carry_to_row(edit self, at: Size, row: Int) {
   @row = row
 }
 
-// Moves the task to the next station that has its fixed tools, however far away that is.
-fn App.carry_to_station(edit self, at: Size, step: Int) {
-  line = @board.line
-  var to = @station + step
-  if not 0 <= to < line.stations.size { return }
-
-  while 0 <= to < line.stations.size and not line.has_tools_for(@board.tasks[at], to) { to += step }
-
-  // If there's no such station, the next one is tried, so that the refusal names the tool.
-  if not 0 <= to < line.stations.size { to = @station + step }
+fn App.carry_to_station(edit self, at: Size, step: Step) {
+  to = station_to_try(@board, at, step) else return
   new_at = @board.move_task(at, to)
   @station = to
   @row = @board.lane(to).find(new_at) else panic("a task is in its station's lane")
+}
+
+// Returns the next station that has the task's fixed tools, however far away that is. If there's no
+// such station, it returns the neighbor, so that the refusal names the tool.
+fn station_to_try(board: Board, at: Size, step: Step) -> Size? {
+  require at < board.tasks.size
+  spec held = board.tasks[at]
+  claim (result is not none) == (0 <= held.station + step < board.line.stations.size)
+  claim if result is some(to) {
+    to < board.line.stations.size
+      and is_past(to, held.station, step)
+      and (has_tools(board.line, held, to) or to == held.station + step)
+      and every other in 0..board.line.stations.size {
+        if is_past(other, held.station, step) and has_tools(board.line, held, other) {
+          has_tools(board.line, held, to) and not is_past(to, other, step)
+        }
+      }
+  }
+
+  line = board.line
+  task = board.tasks[at]
+  neighbor = task.station + step
+  var to = neighbor
+  while 0 <= to < line.stations.size {
+    if line.has_tools_for(task, to) { return to }
+    to += step
+  }
+
+  if 0 <= neighbor < line.stations.size { neighbor } else { none }
+}
+
+spec fn is_past(station: Int, other: Int, step: Int) -> Bool {
+  if step > 0 { station > other } else { station < other }
+}
+
+// The held task goes to the nearest station on the arrow's side where it breaks no rule, and stays
+// selected. If there's no such station, the board stays as it was.
+spec fn is_carried(before: App, after: App, step: Int) -> Bool {
+  before.selected() is some(at)
+    and (if after.station == before.station {
+      after.board == before.board
+    } else {
+      is_past(after.station, before.station, step)
+        and after.selected() is some(new_at)
+        and is_moved(before.board.tasks, at, after.station, after.board.tasks, new_at)
+    })
+    and every other in 0..before.board.line.stations.size {
+      if is_past(other, before.station, step) and may_move(before.board, at, other) {
+        after.station != before.station and not is_past(after.station, other, step)
+      }
+    }
 }

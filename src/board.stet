@@ -85,7 +85,7 @@ spec fn is_in_order(tasks: [Task]) -> Bool {
   }
 }
 
-spec fn has_tools(line: Line, task: Task, station: Int) -> Bool {
+pub spec fn has_tools(line: Line, task: Task, station: Int) -> Bool {
   0 <= station < line.stations.size and every tool in task.tools {
     line.hand_tools.has(tool) or line.stations[station].fixed_tools.has(tool)
   }
@@ -143,6 +143,8 @@ fn Line.check_tools(self, task: Task, station: Size) {
 }
 
 pub fn Line.has_tools_for(self, task: Task, station: Size) -> Bool {
+  claim result == has_tools(self, task, station)
+
   @check_tools(task, station) catch _ { return false }
   true
 }
@@ -167,6 +169,7 @@ pub fn Task.needs(self, other: Task) -> Bool { @prerequisites.has(other.name) }
 // Returns the positions in `tasks` of a station's tasks, in working order.
 pub fn Board.lane(self, station: Size) -> List<Size> {
   claim every at, task in @tasks { result.has(at) == (task.station == station) }
+  claim every at in result { at < @tasks.size }
   claim every row in 1..result.size { result[row - 1] < result[row] }
 
   var lane = List<Size>()
@@ -196,17 +199,27 @@ fn Board.check_move(self, at: Size, to: Size) {
 }
 
 pub fn Board.can_move(self, at: Size, to: Size) -> Bool {
+  claim result == may_move(self, at, to)
+
   @check_move(at, to) catch _ { return false }
   true
 }
 
-spec fn may_move(board: Board, at: Int, to: Int) -> Bool {
+pub spec fn may_move(board: Board, at: Int, to: Int) -> Bool {
   0 <= at < board.tasks.size
     and has_tools(board.line, board.tasks[at], to)
     and every other in board.tasks {
       (if board.tasks[at].prerequisites.has(other.name) { other.station <= to })
         and (if other.prerequisites.has(board.tasks[at].name) { to <= other.station })
     }
+}
+
+// The task arrives unchanged, and the others stay as they were.
+pub spec fn is_moved(before: [Task], at: Size, to: Size, after: [Task], new_at: Size) -> Bool {
+  at < before.size
+    and new_at < after.size
+    and after[new_at] == Task { ..before[at], station: to }
+    and after.without(new_at) == before.without(at)
 }
 
 // Moves a task to another station, and returns its new position in `tasks`.
@@ -217,14 +230,7 @@ pub fn Board.move_task(edit self, at: Size, to: Size) -> Size {
   require at < @tasks.size, to < @line.stations.size, to != @tasks[at].station
   claim succeeds == may_move(old self, at, to)
   claim if fails { self == old self }
-
-  // The task arrives unchanged, and the others stay as they were.
-  claim if succeeds {
-    result < @tasks.size
-      and @tasks[result] == Task { ..(old @tasks)[at], station: to }
-      and @tasks.without(result) == (old @tasks).without(at)
-  }
-
+  claim if succeeds { is_moved(old @tasks, at, to, @tasks, result) }
   claim if succeeds {
     every other_at, other in @tasks {
       if other.station == to {
@@ -269,9 +275,7 @@ pub proof fn only_the_rules_stop_a_move(
   moved: Board,
   new_at: Size,
 ) {
-  require at < board.tasks.size, new_at < moved.tasks.size, moved.line == board.line
-  require moved.tasks[new_at] == Task { ..board.tasks[at], station: to }
-  require moved.tasks.without(new_at) == board.tasks.without(at)
+  require moved.line == board.line, is_moved(board.tasks, at, to, moved.tasks, new_at)
   claim may_move(board, at, to)
 }
 

@@ -36,6 +36,12 @@ test "the arrows move a task only while it's held" {
 
 test "a task skips stations that lack its fixed tool" {
   expect layout_after("{down}{down} {right}") == "Harness Speaker | Window | Hinge Panel Badge"
+  expect layout_after("{down}{down} {up}{right}{left}") == layout(small_board())
+}
+
+test "a task can't be carried off either end of the line" {
+  expect layout_after("{down}{down} {left}") == layout(small_board())
+  expect layout_after("{right}{right} {right}") == layout(small_board())
 }
 
 test "a refused move says why" {
