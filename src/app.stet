@@ -1,5 +1,5 @@
 // The state of the interface, and what the supervisor can do to it. There are no ports here.
-import ./board { Board, Cycle, has_tools, is_moved, may_move }
+import ./board { Board, Cycle, has_tools, is_moved, is_swapped, may_move, total_work }
 import ./pace
 
 pub type Direction = left | right | up | down
@@ -41,6 +41,16 @@ pub type App {
   pub save_problem: Text? = none,
   history: List<Snapshot> = [],
 }
+  claim @station < @board.line.stations.size and @car < @board.line.sequence.size
+  claim every snapshot in @history { has_same_work(snapshot.board.value, @board) }
+  // No key changes a model's total work, even by undoing.
+  claim every method { has_same_work(old @board, @board) }
+
+spec fn has_same_work(a: Board, b: Board) -> Bool {
+  a.line == b.line and every model in 0..a.line.models.size {
+    total_work(a.tasks, model) == total_work(b.tasks, model)
+  }
+}
 
 pub fn App.new(take board: Board) -> App { App { board } }
 
@@ -50,6 +60,31 @@ pub fn App.selected(self) -> Size? { @board.lane(@station).get(@row) }
 pub fn App.apply(edit self, action: Action) {
   claim if old @is_holding and action == :go(:left) { is_carried(old self, self, -1) }
   claim if old @is_holding and action == :go(:right) { is_carried(old self, self, 1) }
+  claim if old @is_holding and action == :go(:up) { is_reordered(old self, self, -1) }
+  claim if old @is_holding and action == :go(:down) { is_reordered(old self, self, 1) }
+  claim if @notice is some(:refusal(_)) { @board == old @board }
+
+  // Apart from an undo, only carrying moves a task, and only + and - change the speed.
+  claim match action {
+    :undo => true
+    :go(_) if old @is_holding => @board.cycle == old @board.cycle
+    :speed_up => @board.tasks == old @board.tasks and @board.cycle == max(old @board.cycle - 1, 1)
+    :slow_down =>
+      @board.tasks == old @board.tasks and @board.cycle == min(old @board.cycle + 1, 86_400)
+    else => @board == old @board
+  }
+
+  // Each change is remembered, and an undo brings back the board from before the latest one.
+  claim if action is :undo and (old @history).last() is some(last) {
+    @board == last.board.value and @history + [last] == old @history
+  } else if @board == old @board {
+    @history == old @history
+  } else {
+    action is not :undo
+      and @history.last() is some(added)
+      and added.board.value == old @board
+      and @history == old @history + [added]
+  }
 
   @notice = none
   before = Snapshot { board: Frozen.of(@board), station: @station, row: @row }
@@ -104,13 +139,7 @@ fn App.select_next(edit self, direction: Direction) {
 
 // Goes through the overruns a station at a time, and starts again after the last.
 fn App.select_next_overrun(edit self) {
-  var overruns = List<(Size, Size)>()
-  for station, found in pace.at_every_station(@board) {
-    for car, visit in found.visits {
-      if visit.overrun > 0 { overruns.push((station, car)) }
-    }
-  }
-
+  overruns = pace.overruns(pace.at_every_station(@board))
   (station, car) = overruns.first_where(place => place > (@station, @car))
     else overruns.first() else {
       @notice = :info("Nobody overruns.")
@@ -198,4 +227,20 @@ spec fn is_carried(before: App, after: App, step: Int) -> Bool {
         after.station != before.station and not is_past(after.station, other, step)
       }
     }
+}
+
+// The held task trades turns with its neighbor and stays selected, unless one of them needs the
+// other.
+spec fn is_reordered(before: App, after: App, step: Int) -> Bool {
+  tasks = before.board.tasks
+  at = before.selected() else return false
+  other =
+    before.board.lane(before.station).get(before.row + step) else return after.board == before.board
+  if tasks[at].needs(tasks[other]) or tasks[other].needs(tasks[at]) {
+    return after.board == before.board
+  }
+
+  is_swapped(tasks, at, other, after.board.tasks)
+    and after.station == before.station
+    and after.row == before.row + step
 }

@@ -247,17 +247,22 @@ pub fn Board.move_task(edit self, at: Size, to: Size) -> Size {
   new_at
 }
 
+pub spec fn is_swapped(before: [Task], first: Size, second: Size, after: [Task]) -> Bool {
+  first < before.size
+    and second < before.size
+    and after.size == before.size
+    and every at, task in after {
+      task == before[if at == first { second } else if at == second { first } else { at }]
+    }
+}
+
 // Changes the order of two tasks that are done one straight after the other at a station.
 pub fn Board.swap_tasks(edit self, first: Size, second: Size) {
   require first < second < @tasks.size, @tasks[first].station == @tasks[second].station
   require every between in first + 1..second { @tasks[between].station != @tasks[first].station }
   claim fails == (old @tasks)[second].prerequisites.has((old @tasks)[first].name)
   claim if fails { self == old self }
-  claim if succeeds {
-    @tasks.size == old @tasks.size and every at, task in @tasks {
-      task == (old @tasks)[if at == first { second } else if at == second { first } else { at }]
-    }
-  }
+  claim if succeeds { is_swapped(old @tasks, first, second, @tasks) }
 
   if @tasks[second].needs(@tasks[first]) {
     fail BrokenRule.out_of_order(@tasks[second].name, @tasks[first].name)

@@ -64,6 +64,30 @@ pub fn at_every_station(board: Board) -> List<Pace> {
   List.filled_by(board.line.stations.size, station => at_station(board, station))
 }
 
+// Returns the station and the car of each overrun.
+pub fn overruns(paces: [Pace]) -> List<(Size, Size)> {
+  claim every place in result {
+    place.0 < paces.size
+      and place.1 < paces[place.0].visits.size
+      and paces[place.0].visits[place.1].overrun > 0
+  }
+
+  claim every station, pace in paces {
+    every car, visit in pace.visits {
+      if visit.overrun > 0 { result.has((station, car)) }
+    }
+  }
+
+  var places = List<(Size, Size)>()
+  for station, pace in paces {
+    for car, visit in pace.visits {
+      if visit.overrun > 0 { places.push((station, car)) }
+    }
+  }
+
+  places
+}
+
 fn work_at(board: Board, station: Size) -> List<Int> {
   claim result.size == board.line.models.size
   claim every model, work in result { work == station_work(board.tasks, station, model) }
