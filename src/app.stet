@@ -139,6 +139,13 @@ fn App.select_next(edit self, direction: Direction) {
 
 // Goes through the overruns a station at a time, and starts again after the last.
 fn App.select_next_overrun(edit self) {
+  spec paces = pace.at_every_station(old @board)
+  claim if paces.all(each => each.passes()) {
+    @notice is some(:info(_))
+  } else {
+    paces[@station].visits[@car].overrun > 0 and @notice == old @notice
+  }
+
   overruns = pace.overruns(pace.at_every_station(@board))
   (station, car) = overruns.first_where(place => place > (@station, @car))
     else overruns.first() else {

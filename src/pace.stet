@@ -50,6 +50,17 @@ pub fn at_station(board: Board, station: Size) -> Pace {
     is_in_station(board, station, backlog(works[..car], board.cycle) + work)
   }
 
+  claim every car, visit in result.visits {
+    visit.finish() == backlog(works[..car], board.cycle) + works[car]
+      and (visit.overrun > 0) == not is_in_station(board, station, visit.finish())
+  }
+
+  claim result.overrun_count() == result.visits.count(
+    visit => not is_in_station(board, station, visit.late_start + visit.work)
+  )
+  claim result.passes() == (result.overrun_count() == 0)
+  claim result.left_over() == backlog(works, board.cycle)
+
   // Work is in whole seconds, so rounding down doesn't change whether it fits.
   space = board.cycle * board.line.stations[station].length.units / board.line.car_spacing.units
   work_by_model = work_at(board, station)
@@ -170,6 +181,60 @@ pub proof fn passing_leaves_time_for_any_run(board: Board, station: Size, first:
   }
 
   backlog_covers_run(works, board.cycle, first, last)
+}
+
+// There are no false alarms. If a station doesn't pass, then some run of cars has more work than
+// fits between the first one entering and the last one leaving.
+pub proof fn failing_has_a_run_to_blame(board: Board, station: Size) {
+  require station < board.line.stations.size
+
+  spec works = work_by_car(board, station)
+  claim if not at_station(board, station).passes() {
+    any last in 0..works.size {
+      any first in 0..=last {
+        not is_in_station(board, station, works[first..=last].sum() - (last - first) * board.cycle)
+      }
+    }
+  }
+
+  if at_station(board, station).visits.find_where(visit => visit.overrun > 0) is some(last) {
+    first = last_fresh_start(works, board.cycle, last)
+    prove not is_in_station(
+      board,
+      station,
+      works[first..=last].sum() - (last - first) * board.cycle,
+    )
+  }
+}
+
+// A station ends behind exactly if the last few cars have more work than a cycle each.
+pub proof fn ending_behind_means_a_heavy_finish(board: Board, station: Size) {
+  require station < board.line.stations.size
+
+  spec works = work_by_car(board, station)
+  claim (at_station(board, station).left_over() > 0)
+    == any first in 0..works.size { works[first..].sum() > (works.size - first) * board.cycle }
+
+  start = last_fresh_start(works, board.cycle, works.size)
+  prove backlog(works, board.cycle) == works[start..].sum() - (works.size - start) * board.cycle
+  prove every first in 0..works.size {
+    backlog(works, board.cycle) >= works[first..].sum() - (works.size - first) * board.cycle
+  } by {
+    backlog_covers_run(works, board.cycle, first, works.size)
+  }
+}
+
+// The last car, up to this one, that the worker starts on time. She has had no rest since.
+spec fn last_fresh_start(works: [Int], cycle: Int, car: Int) -> Int {
+  require 0 <= car <= works.size
+  claim 0 <= result <= car
+    and backlog(works[..car], cycle) == works[result..car].sum() - (car - result) * cycle
+
+  if car == 0 or backlog(works[..car], cycle) == 0 {
+    car
+  } else {
+    last_fresh_start(works, cycle, car - 1)
+  }
 }
 
 proof fn backlog_covers_run(works: [Int], cycle: Int, first: Int, last: Int) {

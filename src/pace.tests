@@ -45,6 +45,13 @@ test "a station that's shorter than the spacing can overrun with nothing carried
     == [Visit { late_start: 0, work: 55, carried: 0, overrun: 5 }]
 }
 
+test "a station can pass and end behind, or overrun and catch up" {
+  behind = one_station([40, 61], 60, 7.5, 6)
+  expect (behind.overrun_count(), behind.left_over()) == (0, 1)
+  caught_up = one_station([76, 44], 60, 7.5, 6)
+  expect (caught_up.overrun_count(), caught_up.left_over()) == (1, 0)
+}
+
 test "the largest numbers don't overflow" {
   expect one_station([86_400, 86_400], 86_400, 10_000, 0.01).passes()
   expect one_station([86_400, 86_400], 1, 0.01, 10_000).visits[1].overrun == 172_799
