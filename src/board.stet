@@ -170,6 +170,7 @@ pub fn Task.needs(self, other: Task) -> Bool { @prerequisites.has(other.name) }
 pub fn Board.lane(self, station: Size) -> List<Size> {
   claim every at, task in @tasks { result.has(at) == (task.station == station) }
   claim every at in result { at < @tasks.size }
+  claim result.map(at => @tasks[at]) == @tasks.filter(task => task.station == station)
   claim every row in 1..result.size { result[row - 1] < result[row] }
 
   var lane = List<Size>()

@@ -89,6 +89,13 @@ fn cell_width(app: App, paces: [Pace]) -> Size {
 fn cell(text: Str, width: Size) -> Text { " ".repeat(width - tui.display_width(text)) + text }
 
 fn describe(visit: Visit) -> (Text, Style) {
+  claim result.0.ends_with("!") == (visit.overrun > 0)
+  claim if result.0 == "· " {
+    visit.carried <= 0
+  } else {
+    result.0 == "{visit.carried} " or result.0 == "{visit.carried}!"
+  }
+
   if visit.overrun > 0 {
     return ("{visit.carried}!", Style { color: :red, bold: true })
   }

@@ -26,7 +26,8 @@ fn lane(app: App, at: Size, pace: Pace) {
   ui.panel("{at + 1} {station.name}", width: :fill, height: :fill, border_style: border, () => {
     ui.row(() => {
       ui.label(station.worker else "", width: :fill)
-      verdict(pace)
+      (text, style) = verdict(pace)
+      ui.label(text, style: style)
     })
 
     if not station.fixed_tools.is_empty() {
@@ -38,16 +39,16 @@ fn lane(app: App, at: Size, pace: Pace) {
   })
 }
 
-fn verdict(pace: Pace) {
+fn verdict(pace: Pace) -> (Text, Style) {
+  claim result.0.starts_with("✓") == every visit in pace.visits { visit.overrun == 0 }
+  claim (result.0 == "✓ ends behind") == (pace.passes() and pace.left_over() > 0)
+
   if not pace.passes() {
-    ui.label("✗ {pace.overrun_count().with_noun("overrun", "overruns")}", style: Style {
-      color: :red,
-      bold: true,
-    })
+    ("✗ {pace.overrun_count().with_noun("overrun", "overruns")}", Style { color: :red, bold: true })
   } else if pace.left_over() > 0 {
-    ui.label("✓ ends behind", style: Style { color: :yellow })
+    ("✓ ends behind", Style { color: :yellow })
   } else {
-    ui.label("✓ passes", style: Style { color: :green })
+    ("✓ passes", Style { color: :green })
   }
 }
 

@@ -1,7 +1,7 @@
 // The work sheet that's posted at each station, as plain text.
 import unicode
-import ./board { Board }
-import ./pace { Pace }
+import ./board { Board, Task, total_work }
+import ./pace { Pace, Visit }
 import ./wording
 
 // Returns every station's sheet, with a form feed between them so that each starts a new page.
@@ -29,8 +29,20 @@ fn heading(board: Board, at: Size, found: Pace) -> Text {
   text
 }
 
+fn listed_tasks(board: Board, station: Size) -> List<Task> {
+  require station < board.line.stations.size
+  claim result == board.tasks.filter(task => task.station == station)
+
+  // The sheet's totals are the sums of the times above them.
+  claim every model, total in pace.at_station(board, station).work_by_model {
+    total == total_work(result, model)
+  }
+
+  board.lane(station).map(at => board.tasks[at])
+}
+
 fn task_table(board: Board, station: Size, found: Pace) -> Text {
-  tasks = board.lane(station).map(at => board.tasks[at])
+  tasks = listed_tasks(board, station)
   var rows: List<List<Text>> = [
     ["", "Task, in seconds"] + board.line.models.map(model => "{model}"),
   ]
@@ -58,6 +70,8 @@ fn task_table(board: Board, station: Size, found: Pace) -> Text {
 }
 
 fn outcome(board: Board, found: Pace) -> Text {
+  claim result.starts_with("PASSES") == found.passes()
+
   var text = if found.passes() {
     "PASSES: keeps up on every car of the {found.visits.size} planned.\n"
   } else {
@@ -68,23 +82,41 @@ fn outcome(board: Board, found: Pace) -> Text {
     text.add("Ends the sequence {found.left_over()} s behind.\n")
   }
 
-  var rows: List<List<Text>> = [["Car", "Model", "Late start", "Work", "Carried over", "Overrun"]]
-  for car, visit in found.visits {
-    if visit.late_start == 0 and visit.carried == 0 and visit.overrun == 0 { continue }
-    model = board.line.models[board.line.sequence[car]]
-    overrun = if visit.overrun > 0 { "{visit.overrun}" } else { "-" }
-    rows.push([
-      "{car + 1}",
-      "{model}",
-      "{visit.late_start}",
-      "{visit.work}",
-      "{visit.carried}",
-      overrun,
-    ])
+  titles: List<Text> = ["Car", "Model", "Late start", "Work", "Carried over", "Overrun"]
+  rows = cars_to_watch(found)
+    .map(car => car_row(car, board.line.models[board.line.sequence[car]], found.visits[car]))
+  if not rows.is_empty() {
+    text.add("\nCars to watch, in seconds\n{format_rows([titles] + rows)}")
   }
 
-  if rows.size > 1 { text.add("\nCars to watch, in seconds\n{format_rows(rows)}") }
   text
+}
+
+fn cars_to_watch(found: Pace) -> List<Size> {
+  claim every car, visit in found.visits {
+    result.has(car) == (visit.late_start != 0 or visit.carried != 0 or visit.overrun != 0)
+  }
+
+  claim every row in 1..result.size { result[row - 1] < result[row] }
+
+  var cars = List<Size>()
+  for car, visit in found.visits {
+    if visit.late_start == 0 and visit.carried == 0 and visit.overrun == 0 { continue }
+    cars.push(car)
+  }
+
+  cars
+}
+
+fn car_row(car: Size, model: Str, visit: Visit) -> List<Text> {
+  claim result.size == 6 and result[0].to_int() == car + 1 and result[1] == model
+  claim result[2].to_int() == visit.late_start
+    and result[3].to_int() == visit.work
+    and result[4].to_int() == visit.carried
+  claim if visit.overrun > 0 { result[5].to_int() == visit.overrun } else { result[5] == "-" }
+
+  overrun = if visit.overrun > 0 { "{visit.overrun}" } else { "-" }
+  ["{car + 1}", "{model}", "{visit.late_start}", "{visit.work}", "{visit.carried}", overrun]
 }
 
 // The second column has names, and the others have numbers.
