@@ -45,6 +45,8 @@ pub fn layout(board: Board) -> Text {
   lanes.join(" | ")
 }
 
+pub fn single_spaced(text: Str) -> Text { text.words().list().join(" ") }
+
 pub const up = "\x1b[A"
 pub const down = "\x1b[B"
 pub const right = "\x1b[C"

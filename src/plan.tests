@@ -1,5 +1,6 @@
 import ./fixtures { example, small_plan }
 import ./pace
+import ./plain_line { PlainLine }
 
 // Returns why the small plan is refused once some of its text is replaced.
 fn mistake(text: Str, replacement: Str) -> Text {
@@ -62,6 +63,11 @@ test "the line needs a speed, and a sequence of known models" {
   expect mistake(`"cycle_seconds": 60`, `"cycle_seconds": 0`).ends_with("must be 1 to 86400")
 }
 
+test "a time or a length is never rounded" {
+  expect mistake(`"Lux": 40`, `"Lux": 40.4`).contains("line 11")
+  expect mistake(`"length_m": 6`, `"length_m": 5.996`).contains("line 18")
+}
+
 fn failing_stations(board: Board) -> List<Int> {
   paces = pace.at_every_station(board)
   List.filled_by(paces.size, station => station).filter(station => not paces[station].passes())
@@ -88,4 +94,23 @@ test "a board reads back as it was saved, after any moves" (moves: List<(u8, u8)
   }
 
   expect parse(format(board)) == board
+}
+
+test "with one task put anywhere, a plan opens exactly if it breaks no rule" (
+  seed: u32,
+  choice: u8,
+) {
+  line = PlainLine.new(seed)
+  from = line.stations.find_last_where(station => station.tasks.size > choice % 4) else return
+  for to, station in line.stations {
+    for row in 0..station.tasks.size + if to == from { 0 } else { 1 } {
+      moved = line.moved((from, choice % 4), (to, row))
+      if moved.keeps_rules() {
+        board = parse(moved.json())
+        expect parse(format(board)) == board
+      } else {
+        expect parse(moved.json()) fails InvalidPlan { .. }
+      }
+    }
+  }
 }

@@ -1,4 +1,6 @@
-import ./fixtures { small_board }
+import ./fixtures { single_spaced, small_board }
+import ./plain_line { PlainLine, meters, models }
+import ./plan
 
 test "a sheet has the tasks in order, and the cars that put the worker behind" {
   expect one_station(small_board(), 0) == """
@@ -39,4 +41,64 @@ test "each station has a page, even one with no tasks" {
   expect pages[1].contains("station 2, Glass")
     and pages[1].ends_with("PASSES: keeps up on every car of the 5 planned.\n")
   expect pages[2].contains("1.  Window") and pages[2].contains("After: Window (3)")
+}
+
+fn expected_task_table(line: PlainLine, station: Int) -> List<Text> {
+  tasks = line.stations[station].tasks
+  var rows: List<Text> = ["Task, in seconds Base Mid Lux"]
+  for step, task in tasks {
+    rows.push("{step + 1}. {task.name} {task.seconds[0]} {task.seconds[1]} {task.seconds[2]}")
+    if not task.tools.is_empty() { rows.push("Tools: {task.tools.join(", ")}") }
+    if not task.after.is_empty() {
+      rows.push("After: {line.list(other => task.after.has(other.name))}")
+    }
+  }
+
+  totals = [0, 1, 2].map(model => "{tasks.sum(task => task.seconds[model])}")
+  rows + ["Total {totals.join(" ")}"]
+}
+
+fn expected_outcome(line: PlainLine, station: Int) -> List<Text> {
+  cars = line.cars(station)
+  var rows: List<Text> = [
+    match cars.count(car => car.overrun > 0) {
+      0 => "PASSES: keeps up on every car of the {cars.size} planned."
+      1 => "DOES NOT PASS: overruns on 1 car of the {cars.size} planned."
+      count => "DOES NOT PASS: overruns on {count} cars of the {cars.size} planned."
+    },
+  ]
+
+  behind = cars[cars.size - 1].behind
+  if behind > 0 { rows.push("Ends the sequence {behind} s behind.") }
+
+  var watched = List<Text>()
+  for at, car in cars {
+    if car.late_start + car.behind + car.overrun == 0 { continue }
+    model = models[line.sequence[at]]
+    overrun = if car.overrun == 0 { "-" } else { "{car.overrun}" }
+    watched.push("{at + 1} {model} {car.late_start} {car.work} {car.behind} {overrun}")
+  }
+
+  if watched.is_empty() { return rows }
+  rows + ["Cars to watch, in seconds", "Car Model Late start Work Carried over Overrun"] + watched
+}
+
+test "every line of every sheet agrees with a plain line" (seed: u32) {
+  line = PlainLine.new(seed)
+  text = all_stations(plan.parse(line.json()))
+  pages = text.split('\x0c').list()
+  expect pages.size == line.stations.size
+  for at, station in line.stations {
+    var heading: List<Text> = [
+      "Plain: work sheet for station {at + 1}, S{at + 1}",
+      "Line speed: {line.speed()}",
+      "Space: {meters(station.length_cm)} m, or {line.space(at)} s",
+    ]
+    if not station.fixed_tools.is_empty() {
+      heading.push("Fixed tools: {station.fixed_tools.join(", ")}")
+    }
+
+    expect pages[at].lines().map(single_spaced).filter(row => not row.is_empty())
+      == heading + expected_task_table(line, at) + expected_outcome(line, at)
+  }
 }
