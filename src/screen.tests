@@ -1,0 +1,124 @@
+// Reads the numbers off the screen, and compares them with a plain line's.
+import random
+import extra/term_ui as ui
+import ./app { App }
+import ./fixtures { single_spaced }
+import ./plain_line { PlainLine, models }
+import ./plan
+import ./view
+
+// Returns each row of the screen as the texts between its borders. Five lanes fit, but not 40 cars.
+fn read_screen(app: App) -> List<List<Text>> {
+  var shown = copy app, session = ui.Session.new((132, 30))
+  text =
+    session.render((edit provider) => with ui.View = edit provider { view.show(edit shown) }).text()
+  text.lines()
+    .map(row => row.split_text("│").filter(part => not part.is_empty()).map(single_spaced))
+}
+
+fn overruns(line: PlainLine, station: Int) -> Int {
+  line.cars(station).count(car => car.overrun > 0)
+}
+
+fn check_header(screen: [List<Text>], line: PlainLine) {
+  failing = List.filled_by(line.stations.size, at => overruns(line, at)).count(count => count > 0)
+  verdict = if failing == 0 {
+    "✓ Every station passes"
+  } else {
+    "✗ Overruns at {failing} of {line.stations.size}"
+  }
+
+  expect screen[0] == ["Plain {line.speed()} {verdict}"]
+}
+
+fn check_lane(screen: [List<Text>], line: PlainLine, station: Int, car: Int) {
+  bottom = screen.find_where(row => row[0].starts_with("╰")) else panic("the lanes don't end")
+  rows = screen[2..bottom].map(row => row[station])
+  cars = line.cars(station)
+  expect rows[0] == match overruns(line, station) {
+    0 if cars[cars.size - 1].behind > 0 => "✓ ends behind"
+    0 => "✓ passes"
+    1 => "✗ 1 overrun"
+    count => "✗ {count} overruns"
+  }
+
+  expect rows.filter_map(row => row.cut('T').1.map(rest => "T{rest}"))
+    == line.stations[station].tasks.map(task => "{task.name} {task.seconds[line.sequence[car]]}")
+
+  gauge = rows[rows.size - 1]
+  expect gauge.ends_with(" {cars[car].late_start + cars[car].work}/{line.space(station)} s")
+  expect gauge.contains("▓") == (cars[car].overrun > 0)
+}
+
+fn check_chart(screen: [List<Text>], line: PlainLine, selected_car: Int) {
+  title = "Car, of {line.sequence.size} "
+  top = screen.find_where(row => row.any(part => part.starts_with(title)))
+    else panic("there's no chart")
+  shown = screen[top][0].trim_prefix(title)
+    .words()
+    .filter_map(word => word.to_int().map(number => number - 1))
+  expect shown.has(selected_car) and shown == List.filled_by(shown.size, at => shown[0] + at)
+  expect screen[top + 1] == ["Model {shown.map(car => models[line.sequence[car]]).join(" ")}"]
+
+  for station in 0..line.stations.size {
+    cars = line.cars(station)
+    cells = shown.map(at => match (cars[at].behind, cars[at].overrun) {
+      (0, 0) => "·"
+      (behind, 0) => "{behind}"
+      (behind, _) => "{behind}!"
+    })
+
+    mark = if overruns(line, station) == 0 { "✓" } else { "✗" }
+    expect screen[top + 2 + station] == ["{mark} {station + 1} S{station + 1} {cells.join(" ")}"]
+  }
+}
+
+fn check_explanation(screen: [List<Text>], line: PlainLine, station: Int, at: Int) {
+  car = line.cars(station)[at]
+  sum = "{car.late_start} s late + {car.work} s of work in {line.space(station)} s of space"
+  outcome = if car.overrun == 0 { "Keeps up" } else { "Overruns by {car.overrun} s" }
+  expect screen[screen.size - 2] == ["Car {at + 1}, {models[line.sequence[at]]}: {sum}. {outcome}."]
+}
+
+fn check_task_details(screen: [List<Text>], line: PlainLine, station: Int, row: Int) {
+  task = line.stations[station].tasks.get(row) else return
+  times = "{task.name}: Base {task.seconds[0]} s, Mid {task.seconds[1]} s, Lux {task.seconds[2]} s"
+  top = screen.find([times]) else panic("the task's times aren't shown")
+
+  var open = List<Text>()
+  for to, other in line.stations {
+    if to == station { continue }
+    for turn in 0..=other.tasks.size {
+      if line.moved((station, row), (to, turn)).keeps_rules() { open.push_unique("{to + 1}") }
+    }
+  }
+
+  places = if open.is_empty() { "no other station" } else { open.join(", ") }
+  expect screen[top + 1] == ["Can go to: {places}{field("Tools", task.tools.join(", "))}"]
+
+  after = field("‹ After", line.list(other => task.after.has(other.name)))
+  before = field("› Before", line.list(other => other.after.has(task.name)))
+  expect screen[top + 2].join("") == single_spaced(after + before)
+}
+
+fn field(title: Str, value: Str) -> Text {
+  if value.is_empty() { "" } else { " {title}: {value}" }
+}
+
+test "the numbers on the screen agree with a plain line" (seed: u32) {
+  line = PlainLine.new(seed)
+  var app = App.new(plan.parse(line.json())), rng = random.new(seed +% 1)
+  station = rng.below(line.stations.size)
+  row = rng.below(max(line.stations[station].tasks.size, 1))
+  car = rng.below(line.sequence.size)
+  for _ in 0..station { app.apply(:go(:right)) }
+  for _ in 0..row { app.apply(:go(:down)) }
+  for _ in 0..car { app.apply(:next_car) }
+
+  screen = read_screen(app)
+  check_header(screen, line)
+  for at in 0..line.stations.size { check_lane(screen, line, at, car) }
+  check_task_details(screen, line, station, row)
+  check_chart(screen, line, car)
+  check_explanation(screen, line, station, car)
+}
