@@ -1,5 +1,6 @@
 // A Session runs the view with no terminal.
-import ./fixtures { down, layout, left, right, small_board, up }
+import ./fixtures { down, layout, left, right, small_board, small_plan, up }
+import ./plan
 
 fn render(edit session: ui.Session, edit app: App) -> tui.Frame {
   session.render((edit provider) => with ui.View = edit provider { show(edit app) })
@@ -126,12 +127,22 @@ test "an empty lane can be selected, and has nothing to pick up" {
 }
 
 test "a small screen scrolls to the selected task" {
-  expect after_typing("{right}{right}{down}", (30, 20)).1.contains("*Badge")
+  screen = after_typing("{right}{right}{down}", (30, 20)).1
+  expect screen.contains("*Badge") and screen.contains("✓ passes") and screen.contains("30/60 s")
 }
 
 test "the chart says when it has no room for every station" {
   expect after_typing("{right}{right}", (80, 13)).1.contains("at stations 2 to 3 of 3")
   expect not screen_after("").contains("at stations")
+}
+
+test "a chart that has scrolled keeps each station's numbers beside its name, however large" {
+  var app = App.new(plan.parse(small_plan.replace(`"Lux": 62`, `"Lux": 86400`)))
+  var session = ui.Session.new((80, 13))
+  session.send_keys("{right}{right}", uses_alt: false)
+  screen = render(edit session, edit app).text()
+  expect chart_row(screen, "✗ 2 Glass") == "✗ 2 Glass · 86340! 172680! 259020! 259010!"
+  expect chart_row(screen, "✓ 3 Trim") == "✓ 3 Trim · · · · ·"
 }
 
 test "any keys on a screen of any size keep a task selected, and can be undone" (

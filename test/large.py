@@ -1,10 +1,11 @@
 #!/usr/bin/env python3
 """Balances a whole plant's line in the built program, $PROGRAM, on a pseudo-terminal.
 
-The sheets that it writes are compared with a separate calculation from the plan that it saves.
+Each line of the sheets is compared with a separate calculation from the plan that it saves.
 """
 import fcntl
 import json
+import math
 import os
 import pty
 import random
@@ -13,6 +14,7 @@ import subprocess
 import termios
 import time
 from fractions import Fraction
+from itertools import zip_longest
 
 STATIONS, TASKS_EACH, MODELS, CARS = 300, 15, 20, 2000
 DOWN, RIGHT = b"\x1b[B", b"\x1b[C"
@@ -64,16 +66,63 @@ def type_keys(keys):
     print(f"opened in {opened - started:.2f} s, and took {time.monotonic() - opened:.2f} s for the keys")
 
 
-def passes(plan, station):
+def space(plan, station):
+    return plan["cycle_seconds"] * Fraction(str(station["length_m"])) / Fraction(str(plan["car_spacing_m"]))
+
+
+def work_by_model(plan, station):
+    return {model: sum(task["seconds"][model] for task in station["tasks"]) for model in plan["models"]}
+
+
+def heading(plan, number, station):
     cycle = plan["cycle_seconds"]
-    space = cycle * Fraction(str(station["length_m"])) / Fraction(str(plan["car_spacing_m"]))
-    work = {model: sum(task["seconds"][model] for task in station["tasks"]) for model in plan["models"]}
-    clock = 0
+    yield f"{plan['line']}: work sheet for station {number}, {station['name']}"
+    yield f"Line speed: a car every {cycle} s, {3600 / cycle:.1f} an hour"
+    yield f"Space: {station['length_m']:.2f} m, or {math.floor(space(plan, station))} s"
+
+
+def task_table(plan, station, places):
+    yield "Task, in seconds " + " ".join(plan["models"])
+    for step, task in enumerate(station["tasks"], 1):
+        yield f"{step}. {task['name']} " + " ".join(str(task["seconds"][model]) for model in plan["models"])
+        if task["after"]:
+            yield "After: " + ", ".join(f"{name} ({places[name][0]})" for name in sorted(task["after"], key=places.get))
+    yield "Total " + " ".join(map(str, work_by_model(plan, station).values()))
+
+
+def outcome(plan, station):
+    cycle, work, room = plan["cycle_seconds"], work_by_model(plan, station), space(plan, station)
+    clock, overruns, watched = 0, 0, []
     for car, model in enumerate(plan["sequence"]):
-        clock = max(clock, car * cycle) + work[model]
-        if clock - car * cycle > space:
-            return False
-    return True
+        enters = car * cycle
+        starts = max(clock, enters)
+        clock = starts + work[model]
+        behind = max(clock - enters - cycle, 0)
+        overrun = max(math.ceil(clock - enters - room), 0)
+        overruns += overrun > 0
+        if starts > enters or behind or overrun:
+            watched.append(f"{car + 1} {model} {starts - enters} {work[model]} {behind} {overrun or '-'}")
+
+    if overruns:
+        yield f"DOES NOT PASS: overruns on {overruns} {'car' if overruns == 1 else 'cars'} of the {CARS} planned."
+    else:
+        yield f"PASSES: keeps up on every car of the {CARS} planned."
+    if behind:
+        yield f"Ends the sequence {behind} s behind."
+    if watched:
+        yield from ["Cars to watch, in seconds", "Car Model Late start Work Carried over Overrun", *watched]
+
+
+def check_sheets(plan, sheets):
+    stations = list(enumerate(plan["stations"], 1))
+    places = {task["name"]: (number, row) for number, station in stations for row, task in enumerate(station["tasks"])}
+    pages = sheets.split("\f")
+    assert len(pages) == STATIONS
+    for page, (number, station) in zip(pages, stations):
+        found = [" ".join(row.split()) for row in page.splitlines() if row]
+        expected = [*heading(plan, number, station), *task_table(plan, station, places), *outcome(plan, station)]
+        for found_row, expected_row in zip_longest(found, expected):
+            assert found_row == expected_row, f"sheet {number} has {found_row!r} in place of {expected_row!r}"
 
 
 def all_tasks(plan):
@@ -93,6 +142,7 @@ assert after["cycle_seconds"] == 59 and after["stations"][3]["tasks"][0]["name"]
 assert all_tasks(after) == all_tasks(before)
 
 with open("work-sheets.txt") as file:
-    verdicts = ["PASSES" in page for page in file.read().split("\f")]
-assert verdicts == [passes(after, station) for station in after["stations"]]
-assert any(verdicts) and not all(verdicts)
+    sheets = file.read()
+check_sheets(after, sheets)
+assert all(text in sheets for text in ["PASSES", "DOES NOT PASS", "Ends the sequence"])
+assert subprocess.check_output([os.environ["PROGRAM"], "plan.json", "--print"], text=True) == sheets
