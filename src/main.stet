@@ -58,9 +58,7 @@ fn reload(edit state: State) {
 fn write_sheets(state: State) -> Notice {
   path = state.sheets_path
   {
-    if io.is_same_file(path, state.file.path) {
-      return :refusal("The work sheets would overwrite the plan.")
-    }
+    if state.file.is_at(path) { return :refusal("The work sheets would overwrite the plan.") }
 
     io.save(path, sheets.all_stations(state.app.board))
   } catch e {

@@ -1,8 +1,8 @@
 // These tests run the real main on a simulated machine.
 import extra/tui
 import server/scenarios {
-  CommandResult, HostProcess, becomes_true, read_file, run_command, set_disk_fault, wait,
-  start_command, write_file,
+  CommandResult, HostProcess, becomes_true, read_file, remove_file, run_command, set_disk_fault,
+  wait, start_command, write_file,
 }
 import ./board
 import ./fixtures { down, example, layout, right, small_plan }
@@ -174,5 +174,42 @@ test "the work sheets never overwrite the plan" with scenarios {
     app = open_board("plan.json --sheets ./plan.json")
     press(app, "p", "would overwrite the plan")
     expect exit_code_after(app, "q") == 0 and read_file("plan.json") == small_plan
+  })
+}
+
+test "the work sheets don't take the place of a plan that was deleted" with scenarios {
+  scenarios.run(main, autostart: false, () => {
+    write_file("plan.json", small_plan)
+    app = open_board("plan.json --sheets ./plan.json")
+    remove_file("plan.json")
+    press(app, "p", "would overwrite the plan")
+    expect exit_code_after(app, "+q") == 0 and saved_board().cycle == 59
+  })
+}
+
+test "p says when it can't write, and leaves the last sheets" with scenarios {
+  scenarios.run(main, autostart: false, () => {
+    write_file("plan.json", small_plan)
+    write_file("work-sheets.txt", "Monday's")
+    app = open_board()
+    set_disk_fault(:full)
+    press(app, "p", "Can't write the work sheets")
+    expect exit_code_after(app, "q") == 0 and read_file("work-sheets.txt") == "Monday's"
+  })
+}
+
+test "a kill or a power cut leaves the old plan or the new one, which can be saved again"
+    with scenarios {
+  scenarios.run(main, autostart: false, () => {
+    write_file("plan.json", small_plan)
+    app = open_board()
+    exit_code = simulate(() => {
+      app.type_text("{hinge_to_trim}q")
+      app.wait_for_exit(10m)
+    })
+
+    expect layout(saved_board()) == balanced
+      or (exit_code != 0 and read_file("plan.json") == small_plan)
+    expect exit_code_after(open_board(), "+q") == 0 and saved_board().cycle == 59
   })
 }

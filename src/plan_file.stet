@@ -32,6 +32,11 @@ pub fn PlanFile.reload(edit self) -> Board? {
   @board
 }
 
+// `is_same_file` alone would miss a plan that has been deleted, and has yet to be saved again.
+pub fn PlanFile.is_at(self, path: Path) -> Bool {
+  io.is_same_file(path, @path) or io.is_within(path, @path)
+}
+
 pub fn PlanFile.holds(self, board: Board) -> Bool { @unconfirmed is none and @board == board }
 
 pub fn PlanFile.save(edit self, board: Board) {

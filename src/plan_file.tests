@@ -1,5 +1,6 @@
 import sim
 import system { FakeDisk, FakeLog }
+import tasks
 import ./fixtures { small_plan }
 
 with Fs, Disk, FileInfo, FileControl = FakeDisk.new(), Log = FakeLog.new()
@@ -27,4 +28,30 @@ test "a failing disk never damages the plan, or passes for someone else's change
   expect saved_cycle() is 58 | 59 | 60
   file.save(board)
   expect saved_cycle() == 60
+}
+
+test "a plan that was deleted is made again" {
+  io.save("plan.json", small_plan)
+  var file = PlanFile.open("plan.json"), board = copy file.board
+  io.remove("plan.json")
+  board.cycle = 50
+  file.save(board)
+  expect saved_cycle() == 50
+}
+
+test "of three boards that save at once, one is kept and the others are told" {
+  io.save("plan.json", small_plan)
+  opened = PlanFile.open("plan.json")
+  outcomes = simulate(only: [], () => tasks.map([57, 58, 59], cycle => {
+    var file = copy opened, board = copy opened.board
+    board.cycle = cycle
+    file.save(board) catch problem {
+      expect problem.is_conflict
+      return (cycle, false)
+    }
+
+    (cycle, true)
+  }))
+
+  expect outcomes.filter(((_, is_saved)) => is_saved) == [(saved_cycle(), true)]
 }
