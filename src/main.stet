@@ -27,6 +27,9 @@ const time_to_stop = 5s
 
 const save_interval = 500ms
 
+// Nothing else can change a file, so nothing gets past these two functions' checks.
+claim never uses files except [files.read, PlanFile.save, write_sheets]
+
 type State { app: App, file: PlanFile, sheets_path: Path }
 
 // A save that fails is tried again, for as long as the board is open.
@@ -56,6 +59,9 @@ fn reload(edit state: State) {
 }
 
 fn write_sheets(state: State) -> Notice {
+  claim never uses files except [files.read, io.save]
+  claim before io.save(written, _) { PlanFile.is_at(state.file, written) returned false }
+
   path = state.sheets_path
   {
     if state.file.is_at(path) { return :refusal("The work sheets would overwrite the plan.") }

@@ -40,11 +40,24 @@ pub fn PlanFile.is_at(self, path: Path) -> Bool {
 pub fn PlanFile.holds(self, board: Board) -> Bool { @unconfirmed is none and @board == board }
 
 pub fn PlanFile.save(edit self, board: Board) {
+  claim never uses files except [io.update]
+  claim if succeeds {
+    @holds(board) and ((old self).holds(board) or io.update returned _)
+  }
+
+  // A board that wasn't saved never passes for saved, so it's tried again.
+  claim if fails { not @holds(board) }
+
   if @holds(board) { return }
 
   text = plan.format(board)
   path = @path
   io.update(path, found => {
+    // What someone else has put there is never replaced.
+    claim if succeeds and found is some(bytes) {
+      bytes == (old @contents).bytes or (old @unconfirmed is some(sent) and bytes == sent.bytes)
+    }
+
     if found is some(bytes) {
       if not @is_ours(bytes) {
         fail Problem { message: "someone else has changed the plan", is_conflict: true }
