@@ -2,7 +2,7 @@
 // refused with a message that says where it is.
 import json { Json }
 import scan
-import ./board { Board, Cycle, Line, Meters, Name, Seconds, Station, Task }
+import ./board { Board, Cycle, Line, Meters, Name, Seconds, Station, Task, is_by_station }
 
 type NonEmptySequence = List<Name> where it.size > 0, "can't be empty"
 type NonEmptyStations = List<PlanStation> where it.size > 0, "can't be empty"
@@ -41,11 +41,52 @@ pub fn parse(contents: Str) -> Board {
     fail InvalidPlan { reason: with_line_number(e, contents) }
   }
 
-  var tasks = List<Task>()
-  for at, station in plan.stations {
-    for task in station.tasks { tasks.push(to_task(task, at, plan.models)) }
-  }
+  to_board(plan)
+}
 
+// The plan and the board have the same line, and the same tasks in the same places.
+spec fn describes(plan: Plan, board: Board) -> Bool {
+  plan.cycle_seconds == board.cycle
+    and describes_line(plan, board.line)
+    and every at, station in plan.stations {
+      describes_lane(station.tasks, board.tasks.filter(task => task.station == at), plan.models)
+    }
+}
+
+spec fn describes_line(plan: Plan, line: Line) -> Bool {
+  plan.line == line.name
+    and plan.car_spacing_m == line.car_spacing
+    and plan.models == line.models
+    and plan.hand_tools == line.hand_tools
+    and plan.sequence == line.sequence.map(model => line.models[model])
+    and plan.stations.size == line.stations.size
+    and every at, station in line.stations { describes_station(plan.stations[at], station) }
+}
+
+spec fn describes_station(written: PlanStation, station: Station) -> Bool {
+  written.name == station.name
+    and written.worker == station.worker
+    and written.length_m == station.length
+    and written.fixed_tools == station.fixed_tools
+}
+
+spec fn describes_lane(written: [PlanTask], lane: [Task], models: [Name]) -> Bool {
+  written.size == lane.size
+    and every row, task in lane { describes_task(written[row], task, models) }
+}
+
+spec fn describes_task(written: PlanTask, task: Task, models: [Name]) -> Bool {
+  written.name == task.name
+    and written.after == task.prerequisites
+    and written.tools == task.tools
+    and task.seconds.size == models.size
+    and every at, model in models { written.seconds.get(model) == task.seconds[at] }
+}
+
+fn to_board(plan: Plan) -> Board {
+  claim if succeeds { describes(plan, result) and are_distinct(result.line.models) }
+
+  tasks = to_tasks(plan)
   require_unique("task", tasks.map(task => task.name))
   line = to_line(plan)
   Board.new(line, tasks, plan.cycle_seconds) catch broken {
@@ -62,6 +103,8 @@ fn with_line_number(error: json.Error, contents: Str) -> Text {
 }
 
 fn require_unique(kind: Str, names: [Name]) {
+  claim succeeds == are_distinct(names)
+
   var seen = Set<Text>()
   for name in names {
     if not seen.add(name) {
@@ -71,6 +114,8 @@ fn require_unique(kind: Str, names: [Name]) {
 }
 
 fn to_line(plan: Plan) -> Line {
+  claim if succeeds { describes_line(plan, result) and are_distinct(result.models) }
+
   require_unique("model", plan.models)
   require_unique("station", plan.stations.map(station => station.name))
   for tool in plan.hand_tools {
@@ -105,8 +150,45 @@ fn to_station(station: PlanStation) -> Station {
   }
 }
 
+fn to_tasks(plan: Plan) -> List<Task> {
+  claim if succeeds {
+    is_by_station(result) and every at, station in plan.stations {
+      describes_lane(station.tasks, result.filter(task => task.station == at), plan.models)
+    }
+  }
+
+  var tasks = List<Task>()
+  for at, station in plan.stations {
+    invariant every task in tasks { task.station < at }
+    invariant is_by_station(tasks)
+    invariant every done in 0..at {
+      describes_lane(
+        plan.stations[done].tasks,
+        tasks.filter(task => task.station == done),
+        plan.models,
+      )
+    }
+
+    tasks.append(to_lane(station, at, plan.models))
+  }
+
+  tasks
+}
+
+fn to_lane(station: PlanStation, at: Size, models: [Name]) -> List<Task> {
+  claim if succeeds {
+    describes_lane(station.tasks, result, models) and every task in result { task.station == at }
+  }
+
+  station.tasks.map(task => to_task(task, at, models))
+}
+
 // A missing time isn't taken as 0, since a station could then pass because of an oversight.
 fn to_task(task: PlanTask, station: Size, models: [Name]) -> Task {
+  claim if succeeds {
+    describes_task(task, result, models) and result.station == station
+  }
+
   for name, _ in task.seconds {
     if not models.any(model => model == name) {
       fail InvalidPlan { reason: "\"{task.name}\" has a time for \"{name}\", which isn't a model" }
@@ -124,9 +206,18 @@ fn to_task(task: PlanTask, station: Size, models: [Name]) -> Task {
 }
 
 // Returns the text that `parse` reads as this board.
-pub fn format(board: Board) -> Text {
+pub fn format(board: Board) -> Text { json.pretty(json.encode(from_board(board))) + "\n" }
+
+spec fn are_distinct(names: [Name]) -> Bool {
+  every at, name in names { not names[..at].has(name) }
+}
+
+fn from_board(board: Board) -> Plan {
+  // Times are written by their models' names, which is one reason that those have to differ.
+  claim if are_distinct(board.line.models) { describes(result, board) }
+
   line = board.line
-  plan = Plan {
+  Plan {
     line: line.name,
     cycle_seconds: board.cycle,
     car_spacing_m: line.car_spacing,
@@ -135,11 +226,15 @@ pub fn format(board: Board) -> Text {
     hand_tools: line.hand_tools,
     stations: List.filled_by(line.stations.size, station => from_station(board, station)),
   }
-
-  json.pretty(json.encode(plan)) + "\n"
 }
 
 fn from_station(board: Board, at: Size) -> PlanStation {
+  require at < board.line.stations.size
+  claim describes_station(result, board.line.stations[at])
+  claim if are_distinct(board.line.models) {
+    describes_lane(result.tasks, board.tasks.filter(task => task.station == at), board.line.models)
+  }
+
   station = board.line.stations[at]
   PlanStation {
     name: station.name,
@@ -151,6 +246,9 @@ fn from_station(board: Board, at: Size) -> PlanStation {
 }
 
 fn from_task(task: Task, models: [Name]) -> PlanTask {
+  require task.seconds.size == models.size
+  claim if are_distinct(models) { describes_task(result, task, models) }
+
   var seconds = Map<Text, Seconds>()
   for at, model in models { seconds[model] = task.seconds[at] }
   PlanTask { name: task.name, seconds, after: task.prerequisites, tools: task.tools }
