@@ -27,12 +27,20 @@ test "the selected task shows its times, its tools, its neighbors and where it c
   expect screen.contains("Can go to: 2, 3   Tools: Driver")
   expect screen.contains("After: Harness (1)") and screen.contains("‹ Harness")
   expect screen_after("").contains("Can go to: no other station")
+  expect screen_after("").contains("› Speaker")
 }
 
 test "the arrows move a task only while it's held" {
   expect layout_after("{down}{right}") == layout(small_board())
   expect layout_after("{down} {right}{down} {right}")
     == "Harness Hinge | Window Speaker | Panel Badge"
+}
+
+test "Esc puts a task down where it is, and closes a page" {
+  escape = "\x1b"
+  (app, _) = after_typing("{down} {right}{escape}{right}")
+  expect layout(app.board) == "Harness Hinge | Speaker Window | Panel Badge" and app.station == 2
+  expect screen_after("{each("w", "?")}{escape}.") == screen_after(".")
 }
 
 test "a task skips stations that lack its fixed tool" {
@@ -85,6 +93,27 @@ test "n goes around the overruns, and each is explained" {
 test "the lanes show the times for the selected car" {
   expect screen_after(",,").contains(" 50│") and screen_after(".").contains(" 62│")
   expect screen_after(".......").contains("Car 5, Base")
+  expect screen_after("..,") == screen_after(".")
+}
+
+test "a gauge draws the late start, the work and the overrun to scale" {
+  screen = screen_after("nn")
+  expect screen.contains("│░░░██████████▓▓▓ 90/75 s│")
+  expect screen.contains("│████████████····· 45/60 s│")
+}
+
+test "a station that passes says if it ends even a second behind" {
+  expect screen_after("").contains("Raúl             ✓ passes")
+  var app = App.new(plan.parse(small_plan.replace(`"Base": 50`, `"Base": 55`)))
+  var session = ui.Session.new((80, 24))
+  screen = render(edit session, edit app).text()
+  expect chart_row(screen, "✓ 2") == "✓ 2 Glass · 2 4 6 1"
+  expect screen.contains("Raúl        ✓ ends behind")
+}
+
+test "a lane counts the tasks that it has no room for" {
+  expect after_typing("", (80, 20)).1.contains("0 above, 2 below")
+  expect after_typing("{down}{down}", (80, 20)).1.contains("2 above, 0 below")
 }
 
 test "a faster line leaves less space, and a slower one more" {
