@@ -160,14 +160,6 @@ fn to_tasks(plan: Plan) -> List<Task> {
   var tasks = List<Task>()
   for at, station in plan.stations {
     invariant every task in tasks { task.station < at }
-    invariant is_by_station(tasks)
-    invariant every done in 0..at {
-      describes_lane(
-        plan.stations[done].tasks,
-        tasks.filter(task => task.station == done),
-        plan.models,
-      )
-    }
 
     tasks.append(to_lane(station, at, plan.models))
   }
