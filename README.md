@@ -49,17 +49,44 @@ A car comes every `cycle_seconds`, and `car_spacing_m` is from nose to nose. So 
 Stations are listed in the order of the line, and tasks in the order they're done. `after` names a task's prerequisites. A hand tool goes with its task, and a fixed tool stays at each station that lists it.
 
 ## What's proved
-These hold for every board, and every move on it (src/board.stet and src/pace.stet):
+**Placing tasks** (src/board.stet), on every board and after every move:
 - Every prerequisite is on the board, at an earlier station than its task or earlier at the same one.
 - Every tool that a task needs is a hand tool, or is fixed at its station.
-- Moving or reordering tasks never changes a model's total work, and the stations' work adds up to that total.
-- A move to a given station, or a swap of two neighbors, is refused only if it would break one of those rules. A refusal changes nothing.
-- Each car's late start, carry-over and overrun follow from the tasks and the sequence. A station passes exactly if every car is finished within its length. When it does, every run of cars has enough time for its work.
+- A new board, a move or a swap of two neighbors is refused exactly if it would break one of those two rules. A refusal leaves the board as it was.
+- Moving or reordering tasks never changes a model's total work.
+- Two boards with the same line, speed and lanes are the same board, whatever moves led to them. The work sheets are made from the board alone.
+
+**The supervisor's actions** (src/app.stet). Which key starts each one is only tested.
+- Carrying a task left or right takes it to the nearest station on that side where it breaks no rule. If there's none, the board stays as it was. Carrying it up or down swaps it with its neighbor, unless one needs the other.
+- Only carrying, a change of speed and undo change the board, and none of them changes a model's total work.
+- Undo brings back the board from before the latest change.
+- Going to the next overrun lands on one, if there is any. The order of the visits is only tested.
+
+**Keeping up** (src/pace.stet):
+- The stations' work adds up to each model's total.
+- Each car's late start, carry-over and overrun follow from the tasks and the sequence.
+- A station passes exactly if every car is finished within its length, and its count of overruns is the number that aren't. Put another way, it passes exactly if every run of cars has enough time for its work.
+- A station ends behind by what's carried over from the last car. That's above 0 exactly if the last few cars average more than a cycle of work.
+
+**What's shown** (src/lanes.stet, src/chart.stet and src/sheets.stet). These proofs stop at single pieces of text. That each is given the right station and car, and is put in the right place, is only tested.
+- A lane's verdict has ✓ exactly if the station passes, and says "ends behind" exactly if it passes and ends behind.
+- A cell of the chart has the seconds carried over, or a dot for none, and has ! exactly on an overrun.
+- The tasks picked for a sheet are its station's, in order, and their times add up to the station's totals. Its verdict begins with PASSES exactly if the station passes.
+- The cars to watch are exactly those with a late start, a carry-over or an overrun, and each one's row has its numbers in the right order.
+
+**Plans and files** (src/plan.stet, src/plan_file.stet and src/main.stet). These proofs stop at the JSON library and the calls that write a file.
+- A board that's opened has its plan's speed, sequence, stations, tasks and times, and the plan that's made from a board has the board's.
+- A save refuses a file that holds anything but what this program remembers reading or writing there. A board whose save failed isn't taken as saved.
+- Only saving and `p` change any file, and `p` writes only after checking that its file isn't the plan. That check is only tested.
 
 ## What's only tested
-- Reading and saving plans: that a valid one is accepted, that it reads back the same, and that it survives a failing disk or a second open board.
-- The keys, including which station an arrow tries, and undo.
-- That the screen and the work sheets show the right numbers.
-- A line of 300 stations, 4,500 tasks and 2,000 cars, against a separate calculation.
+- The text of the work sheets, the numbers on the screen, what the keys do to the board, and which plans open. These are compared with a plain model (src/plain_line.tests), on generated lines of up to 5 stations and 40 cars.
+- That a saved plan reads back as the same board, so that `p` and `--print` give the same sheets.
+- That a plan survives a failing disk, a kill, a power cut, and several boards saving at once, and that a change is saved soon and at exit.
+- Scrolling, the gauge's bar, a lane's marks and the wording of refusals, by examples. Colors aren't tested.
+- Every line of the sheets for 300 stations, 4,500 tasks and 2,000 cars, against a separate calculation.
 
-Arithmetic and indexes that aren't proved safe are checked at run time.
+## What's checked at run time
+- A plan's names, ranges and rules are checked when it's opened.
+- The proofs cover calls that return, and don't rule out a crash. Arithmetic and indexes that aren't proved safe are checked as they run.
+- Each save checks the file for someone else's change. Open boards take turns, but an editor doesn't, so an edit that's saved in the instant before the new plan takes its place would be lost.
