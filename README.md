@@ -58,7 +58,7 @@ Stations are listed in the order of the line, and tasks in the order they're don
 
 **The supervisor's actions** (src/app.stet). Which key starts each one is only tested.
 - Carrying a task left or right takes it to the nearest station on that side where it breaks no rule. If there's none, the board stays as it was. Carrying it up or down swaps it with its neighbor, unless one needs the other.
-- Only carrying, a change of speed and undo change the board, and none of them changes a model's total work.
+- Until the plan is reloaded, only carrying, a change of speed and undo change the board, and none of them changes a model's total work.
 - Undo brings back the board from before the latest change.
 - Going to the next overrun lands on one, if there is any. The order of the visits is only tested.
 
