@@ -168,6 +168,20 @@ test "p and --print agree after a task's prerequisites have moved" with scenario
   })
 }
 
+test "p warns that the plan was edited, and writes the board that's shown" with scenarios {
+  scenarios.run(main, autostart: false, () => {
+    write_file("plan.json", small_plan)
+    app = open_board()
+    press(app, "-----", "Every station passes")
+    wait(1s)
+    shown = run_command("plan.json --print").stdout
+
+    write_file("plan.json", small_plan.replace(`"Lux": 62`, `"Lux": 99`))
+    press(app, "p", "may not match the plan")
+    expect read_file("work-sheets.txt") == shown
+  })
+}
+
 test "the work sheets never overwrite the plan" with scenarios {
   scenarios.run(main, autostart: false, () => {
     write_file("plan.json", small_plan)
