@@ -182,6 +182,39 @@ test "p warns that the plan was edited, and writes the board that's shown" with 
   })
 }
 
+type Happening = speed_up | undo | reload | edited | half_edited | put_back | deleted
+
+fn Happening.play(self, app: HostProcess) {
+  match self {
+    :speed_up => app.type_text("+")
+    :undo => app.type_text("u")
+    :reload => app.type_text("r")
+    :edited => write_file("plan.json", small_plan.replace(`"Lux": 62`, `"Lux": 99`))
+    :half_edited => write_file("plan.json", small_plan[..100])
+    :put_back => write_file("plan.json", small_plan)
+    :deleted => if read_file("plan.json") is not none { remove_file("plan.json") }
+  }
+
+  wait(1s)
+}
+
+test "whatever has happened to the plan, p gives its sheets or says that it may not have" (
+  happenings: [Happening; 4],
+) with scenarios {
+  scenarios.run(main, autostart: false, () => {
+    write_file("plan.json", small_plan)
+    app = open_board()
+    for happening in happenings { happening.play(app) }
+    press(app, "p", "Wrote")
+
+    if screen(app).contains("may not match the plan") {
+      expect happenings.any(happening => happening is not :speed_up | :undo | :reload)
+    } else {
+      expect read_file("work-sheets.txt") == run_command("plan.json --print").stdout
+    }
+  })
+}
+
 test "the work sheets never overwrite the plan" with scenarios {
   scenarios.run(main, autostart: false, () => {
     write_file("plan.json", small_plan)
