@@ -23,7 +23,7 @@ pub type Action =
   | open(Screen)
 
 // What the last action had to say.
-pub type Notice = info(Text) | refusal(Text)
+pub type Notice = info(Text) | warning(Text) | refusal(Text)
 
 // A board as it was before a change, with the selection that it had.
 type Snapshot { board: Frozen<Board>, station: Size, row: Size }

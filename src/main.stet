@@ -71,7 +71,10 @@ fn write_sheets(state: State) -> Notice {
     return :refusal("Can't write the work sheets: {e}.")
   }
 
-  :info("Wrote a work sheet for each station to {path.display()}.")
+  wrote = "Wrote a work sheet for each station to {path.display()}"
+  if state.file.is_up_to_date() { return :info("{wrote}.") }
+
+  :warning("These sheets may not match the plan, so press r to reload it. {wrote}.")
 }
 
 // Takes over the terminal, runs the view until it ends, and then puts the terminal back.

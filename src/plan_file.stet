@@ -32,6 +32,11 @@ pub fn PlanFile.reload(edit self) -> Board? {
   @board
 }
 
+// Returns false if someone else has changed the file, or if it can't be read to find out.
+pub fn PlanFile.is_up_to_date(self) -> Bool {
+  @is_ours(io.read(@path) catch _ { return false })
+}
+
 // `is_same_file` alone would miss a plan that has been deleted, and has yet to be saved again.
 pub fn PlanFile.is_at(self, path: Path) -> Bool {
   io.is_same_file(path, @path) or io.is_within(path, @path)

@@ -107,6 +107,7 @@ fn footer(app: App, key_hints: Str) {
 
   match app.notice {
     some(:refusal(text)) => ui.text(" {text}", style: Style { color: :red, bold: true })
+    some(:warning(text)) => ui.text(" {text}", style: Style { color: :yellow, bold: true })
     some(:info(text)) => ui.text(" {text}", style: Style { color: :green })
     none => ui.label(" {key_hints}", style: Style { dim: true })
   }
