@@ -1,8 +1,9 @@
 // These tests run the real main on a simulated machine.
+import file_details
 import extra/tui
 import server/scenarios {
-  CommandResult, HostProcess, becomes_true, read_file, remove_file, run_command, set_disk_fault,
-  wait, start_command, write_file,
+  CommandResult, HostProcess, becomes_true, main_host, read_file, remove_file, run_command,
+  set_disk_fault, wait, start_command, write_file,
 }
 import ./board
 import ./fixtures { down, example, layout, right, small_plan }
@@ -229,6 +230,20 @@ test "the work sheets don't take the place of a plan that was deleted" with scen
     write_file("plan.json", small_plan)
     app = open_board("plan.json --sheets ./plan.json")
     remove_file("plan.json")
+    press(app, "p", "would overwrite the plan")
+    expect exit_code_after(app, "+q") == 0 and saved_board().cycle == 59
+  })
+}
+
+test "the work sheets don't take the place of a deleted plan that a link leads to" with scenarios {
+  scenarios.run(main, autostart: false, () => {
+    write_file("monday.json", small_plan)
+    main_host().edit_disk(disk => with Fs, Disk, FileInfo, FileControl = edit disk {
+      file_details.make_symlink("monday.json", "plan.json")
+    })
+
+    app = open_board("plan.json --sheets monday.json")
+    remove_file("monday.json")
     press(app, "p", "would overwrite the plan")
     expect exit_code_after(app, "+q") == 0 and saved_board().cycle == 59
   })
