@@ -1,3 +1,4 @@
+import file_details
 import sim
 import system { FakeDisk, FakeLog }
 import tasks
@@ -54,4 +55,36 @@ test "of three boards that save at once, one is kept and the others are told" {
   }))
 
   expect outcomes.filter(((_, is_saved)) => is_saved) == [(saved_cycle(), true)]
+}
+
+// All but the last two lead to line/plan.json.
+const names: List<Text> = [
+  "line/plan.json",
+  "./line/../line/plan.json",
+  "folder_link/plan.json",
+  "link",
+  "link_to_link",
+  "other.json",
+  "link_to_other",
+]
+
+test "a path is the plan's exactly if writing to it would change the plan" {
+  io.make_folders("line")
+  for (target, link) in [
+    ("line", "folder_link"),
+    ("line/plan.json", "link"),
+    ("link", "link_to_link"),
+    ("other.json", "link_to_other"),
+  ] {
+    file_details.make_symlink(system.any_path(target), system.any_path(link))
+  }
+
+  (plan_path, path) = (system.any_path(each(names)), system.any_path(each(names)))
+  io.save(plan_path, small_plan)
+  file = PlanFile.open(plan_path)
+  if each(false, true) { io.remove(file_details.resolve_link(plan_path)) }
+
+  is_at = file.is_at(path)
+  io.save(path, "sheets")
+  expect is_at == (io.exists(plan_path) and io.read_text(plan_path) == "sheets")
 }
