@@ -245,7 +245,8 @@ test "the work sheets don't take the place of a deleted plan that a link leads t
     app = open_board("plan.json --sheets monday.json")
     remove_file("monday.json")
     press(app, "p", "would overwrite the plan")
-    expect exit_code_after(app, "+q") == 0 and saved_board().cycle == 59
+    expect exit_code_after(app, "+q") == 0
+    expect run_command("plan.json --print").stdout.contains("every 59 s")
   })
 }
 

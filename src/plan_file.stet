@@ -1,4 +1,5 @@
 // Loads a plan and saves it again, without overwriting what someone else has put there meanwhile.
+import file_details
 import io
 import ./board { Board }
 import ./plan
@@ -38,8 +39,10 @@ pub fn PlanFile.is_up_to_date(self) -> Bool {
 }
 
 // `is_same_file` alone would miss a plan that has been deleted, and has yet to be saved again.
+// `is_within` sees that, but doesn't follow a link whose file is missing.
 pub fn PlanFile.is_at(self, path: Path) -> Bool {
-  io.is_same_file(path, @path) or io.is_within(path, @path)
+  io.is_same_file(path, @path)
+    or io.is_within(file_details.resolve_link(path), file_details.resolve_link(@path))
 }
 
 pub fn PlanFile.holds(self, board: Board) -> Bool { @unconfirmed is none and @board == board }

@@ -86,5 +86,6 @@ test "a path is the plan's exactly if writing to it would change the plan" {
 
   is_at = file.is_at(path)
   io.save(path, "sheets")
-  expect is_at == (io.exists(plan_path) and io.read_text(plan_path) == "sheets")
+  found = io.read_text(plan_path) catch io.Error { reason: :missing, .. } { "" }
+  expect is_at == (found == "sheets")
 }
