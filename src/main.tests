@@ -88,6 +88,16 @@ test "a change is saved however the program ends" with scenarios {
   })
 }
 
+test "a change is saved before Ctrl-Z suspends the program" with scenarios {
+  scenarios.run(main, autostart: false, () => {
+    write_file("plan.json", small_plan)
+    app = open_board()
+    app.type_text("+\x1a")
+    wait(1s)
+    expect saved_board().cycle == 59
+  })
+}
+
 test "two boards on one plan can't overwrite each other" with scenarios {
   scenarios.run(main, autostart: false, () => {
     write_file("plan.json", small_plan)
