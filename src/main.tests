@@ -98,6 +98,20 @@ test "a change is saved before Ctrl-Z suspends the program" with scenarios {
   })
 }
 
+test "a change is saved within a second, on any screen and whatever key comes next" with scenarios {
+  scenarios.run(main, autostart: false, () => {
+    write_file("plan.json", small_plan)
+    app = open_board()
+    key = u8(each(0..128))
+    if key == 'u' { return }  // That takes the change back.
+
+    app.type_text("{hinge_to_trim}{each("", "w", "?")}")
+    app.type_bytes([key])
+    wait(1s)
+    expect layout(saved_board()) == balanced
+  })
+}
+
 test "two boards on one plan can't overwrite each other" with scenarios {
   scenarios.run(main, autostart: false, () => {
     write_file("plan.json", small_plan)
