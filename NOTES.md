@@ -24,7 +24,7 @@
 - Names are matched exactly. No two tasks, stations or models share one, and no tool is both a hand tool and a fixed one.
 - A plan that breaks a rule, has an unknown field or has no cars or stations isn't opened. The program says why, and exits with 1.
 - Tasks, stations and the sequence are edited in the plan's file, and not on the board.
-- A change is saved within about half a second, and at exit. Saving lays the JSON out afresh, and makes the file again if it was deleted.
+- A change is saved within about half a second, before Ctrl-Z suspends the program, and at exit. Saving lays the JSON out afresh, and makes the file again if it was deleted.
 - A save that fails is shown and tried again. If it still fails at exit, the plan is printed on standard output, and the exit code is 1.
 - Reloading a plan that someone else has changed drops any unsaved changes, and the undo history.
 - `p` writes the sheets for the board that's shown. It warns if someone else has changed the plan since, or if the plan can't be read.

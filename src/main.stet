@@ -35,12 +35,20 @@ type State { app: App, file: PlanFile, sheets_path: Path }
 // A save that fails is tried again, for as long as the board is open.
 fn autosave(edit state: State) {
   if state.file.holds(state.app.board) and state.app.save_problem is none { return }
-  if ui.every("save", save_interval) {
-    state.app.save_problem = none
-    state.file.save(state.app.board) catch e {
-      advice = if e.is_conflict { " Press r to load it and drop your unsaved changes." } else { "" }
-      state.app.save_problem = "{e.message}.{advice}"
-    }
+  if ui.every("save", save_interval) { save(edit state) }
+
+  // Ctrl-Z goes on to suspend the program, and the timer with it.
+  ui.intercept_keys(event => {
+    if event is :key(:char('z'), :ctrl) { save(edit state) }
+    false
+  })
+}
+
+fn save(edit state: State) {
+  state.app.save_problem = none
+  state.file.save(state.app.board) catch e {
+    advice = if e.is_conflict { " Press r to load it and drop your unsaved changes." } else { "" }
+    state.app.save_problem = "{e.message}.{advice}"
   }
 }
 
