@@ -32,3 +32,16 @@ fn changes_after(actions: [Action]) -> Size {
 test "holding a key down doesn't fill the memory" {
   expect changes_after(List.filled(1000, Action.slow_down)) == 1000
 }
+
+test "a thousand changes of any kind fit in memory" {
+  there_and_back: List<Action> = each(
+    [:go(:right), :go(:left)],
+    [:go(:down), :go(:up)],
+    [:speed_up, :slow_down],
+    [:go(:right), :undo, :pick_up, :go(:down), :go(:up)],
+  )
+
+  var actions: List<Action> = [:pick_up]
+  for _ in 0..500 { actions += there_and_back }
+  expect changes_after(actions) == 1000
+}
