@@ -28,7 +28,7 @@ pub data Line {
   sequence: List<Size>,
 } where stations.size > 0 and sequence.size > 0 and sequence.all(model => model < models.size)
 
-pub data Task {
+pub data TaskDetails {
   name: Name,
   station: Size,
   // One for each of the line's models.
@@ -37,9 +37,12 @@ pub data Task {
   tools: List<Name>,
 }
 
+// Copies of a board share its tasks and its line, so that a long undo history takes little memory.
+pub type Task = Frozen<TaskDetails>
+
 // `tasks` is in the order that a car meets them: by station, and then in that station's working
 // order. So a board keeps no trace of the moves that led to it, and looks the same once reloaded.
-pub type Board { pub readonly line: Line, pub readonly tasks: List<Task>, pub cycle: Cycle }
+pub type Board { pub readonly line: Frozen<Line>, pub readonly tasks: List<Task>, pub cycle: Cycle }
   claim every task in @tasks { fits(task, @line) }
   claim is_by_station(@tasks)
   // Every prerequisite is on the board.
@@ -120,7 +123,7 @@ pub fn Board.new(take line: Line, take tasks: List<Task>, cycle: Cycle) -> Board
   proved require is_by_station(tasks)
   claim succeeds == keeps_rules(line, tasks)
   claim if succeeds {
-    result.line == line and result.tasks == tasks and result.cycle == cycle
+    result.line.value == line and result.tasks == tasks and result.cycle == cycle
   }
 
   for at in 0..tasks.size {
@@ -128,7 +131,7 @@ pub fn Board.new(take line: Line, take tasks: List<Task>, cycle: Cycle) -> Board
     check_prerequisites(tasks, at)
   }
 
-  Board { line, tasks, cycle }
+  Board { line: Frozen.of(line), tasks, cycle }
 }
 
 fn Line.check_tools(self, task: Task, station: Size) {
@@ -164,7 +167,7 @@ fn check_prerequisites(tasks: [Task], at: Size) {
   }
 }
 
-pub fn Task.needs(self, other: Task) -> Bool { @prerequisites.has(other.name) }
+pub fn TaskDetails.needs(self, other: Task) -> Bool { @prerequisites.has(other.name) }
 
 // Returns the positions in `tasks` of a station's tasks, in working order.
 pub fn Board.lane(self, station: Size) -> List<Size> {
@@ -219,7 +222,7 @@ pub spec fn may_move(board: Board, at: Int, to: Int) -> Bool {
 pub spec fn is_moved(before: [Task], at: Size, to: Size, after: [Task], new_at: Size) -> Bool {
   at < before.size
     and new_at < after.size
-    and after[new_at] == Task { ..before[at], station: to }
+    and after[new_at].value == TaskDetails { ..before[at].value, station: to }
     and after.without(new_at) == before.without(at)
 }
 
@@ -244,7 +247,7 @@ pub fn Board.move_task(edit self, at: Size, to: Size) -> Size {
   task = @tasks.remove(at)
   next_station = if to > task.station { to } else { to + 1 }
   new_at = @tasks.find_where(other => other.station >= next_station) else @tasks.size
-  @tasks.insert(new_at, Task { ..task, station: to })
+  @tasks.insert(new_at, Frozen.of(TaskDetails { ..task.value, station: to }))
   new_at
 }
 

@@ -1,4 +1,4 @@
-import ./board { Line, Meters, Seconds, Station }
+import ./board { Line, Meters, Seconds, Station, TaskDetails }
 import ./fixtures { small_board }
 
 // A line of one station and one task, on which every car is a model of its own.
@@ -12,7 +12,14 @@ fn one_station(works: [Seconds], cycle: Cycle, length: Meters, car_spacing: Mete
     sequence: List.filled_by(works.size, model => model),
   }
 
-  task = Task { name: "Task", station: 0, seconds: copy works, prerequisites: [], tools: [] }
+  task = Frozen.of(TaskDetails {
+    name: "Task",
+    station: 0,
+    seconds: copy works,
+    prerequisites: [],
+    tools: [],
+  })
+
   at_station(Board.new(line, [task], cycle), 0)
 }
 

@@ -2,7 +2,9 @@
 // refused with a message that says where it is.
 import json { Json }
 import scan
-import ./board { Board, Cycle, Line, Meters, Name, Seconds, Station, Task, is_by_station }
+import ./board {
+  Board, Cycle, Line, Meters, Name, Seconds, Station, Task, TaskDetails, is_by_station,
+}
 
 type NonEmptySequence = List<Name> where it.size > 0, "can't be empty"
 type NonEmptyStations = List<PlanStation> where it.size > 0, "can't be empty"
@@ -194,7 +196,13 @@ fn to_task(task: PlanTask, station: Size, models: [Name]) -> Task {
     seconds.push(time)
   }
 
-  Task { name: task.name, station, seconds, prerequisites: task.after, tools: task.tools }
+  Frozen.of(TaskDetails {
+    name: task.name,
+    station,
+    seconds,
+    prerequisites: task.after,
+    tools: task.tools,
+  })
 }
 
 // Returns the text that `parse` reads as this board.

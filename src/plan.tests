@@ -25,7 +25,7 @@ test "a mistake in a station is named" {
 }
 
 test "a task's times follow the order of the models" {
-  expect parse(small_plan).tasks[1] == Task {
+  expect parse(small_plan).tasks[1].value == TaskDetails {
     name: "Speaker",
     station: 0,
     seconds: [10, 40],
