@@ -145,6 +145,20 @@ test "w shows the work sheets, where the arrows turn pages and don't move a task
   expect screen_after("ww") == screen_after("")
 }
 
+// Returns the screen for the small plan, with its two models renamed.
+fn screen_with_models(base: Str, lux: Str, keys: Str) -> Text {
+  var app = App.new(plan.parse(small_plan.replace("Base", base).replace("Lux", lux)))
+  var session = ui.Session.new((80, 24))
+  session.send_keys(keys, uses_alt: false)
+  render(edit session, edit app).text()
+}
+
+test "a sheet's table doesn't wrap when the models are too wide for the page" {
+  screen = screen_with_models("Silverado 1500 Work Truck", "Silverado 1500 High Country Max", "w")
+  expect screen.contains("Task, in seconds  Silverado 1500 Work Truck")
+  expect screen.contains("Task, in seconds  Silverado 1500 High Country Max")
+}
+
 test "? explains the keys and the marks" {
   expect screen_after("?").contains("Go to the next overrun") and screen_after("?").contains("21!")
   expect screen_after("??") == screen_after("")
