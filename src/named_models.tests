@@ -1,0 +1,65 @@
+// Shows lines whose models have names of any length on a screen of 80 columns.
+import random
+import extra/term_ui as ui
+import ./app { App }
+import ./board { Board, Line, Name, Station, TaskDetails }
+import ./view
+
+// Returns up to a dozen different names of up to 30 letters, which often begin alike.
+fn draw_models(edit rng: random.Rng) -> List<Name> {
+  var models = List<Name>()
+  for _ in 0..1 + rng.below(12) {
+    models.push_unique("{"x".repeat(rng.below(28))}M{rng.below(9)}z")
+  }
+
+  models
+}
+
+// Returns a line of one station, which builds one car of each model.
+fn draw_app(seed: u32) -> App {
+  var rng = random.new(seed)
+  models = draw_models(edit rng)
+  tasks = List.filled_by(1 + rng.below(10), at => Frozen.of(TaskDetails {
+    name: "T{at}{"y".repeat(rng.below(28))}",
+    station: 0,
+    seconds: List.filled_by(models.size, _ => rng.below(120)),
+    prerequisites: [],
+    tools: [],
+  }))
+
+  line = Line {
+    name: "Line",
+    models,
+    hand_tools: [],
+    stations: [Station { name: "Only", worker: none, length: 7.5, fixed_tools: [] }],
+    car_spacing: 6,
+    sequence: List.filled_by(models.size, model => model),
+  }
+
+  App.new(Board.new(line, tasks, 60))
+}
+
+fn screen_rows(edit app: App, rows: Int) -> List<Text> {
+  var session = ui.Session.new((80, rows))
+  frame = session.render((edit provider) => with ui.View = edit provider { view.show(edit app) })
+  frame.text().lines().map(row => copy row)
+}
+
+test "on a sheet, each time is in its task's row and under its model's name" (seed: u32) {
+  var app = draw_app(seed)
+  app.apply(:open(:sheet))
+  rows = screen_rows(edit app, 200)
+  tasks = app.board.tasks
+  for model, name in app.board.line.models {
+    top = rows.find_where(row => row.words().has(name)) else panic("a model has no heading")
+    edge = ("{rows[top]} ".find_bytes(" {name} ") else panic("it's a word")) + 1 + name.size
+    for step, task in tasks {
+      row = rows[top + 1 + step]
+      expect row.contains(task.name) and row.first_bytes(edge).ends_with(" {task.seconds[model]}")
+    }
+
+    totals = rows[top + 1 + tasks.size]
+    expect totals.contains("Total")
+      and totals.first_bytes(edge).ends_with(" {tasks.sum(task => task.seconds[model])}")
+  }
+}
