@@ -4,6 +4,9 @@ import ./board { Board, Task, total_work }
 import ./pace { Pace, Visit }
 import ./wording
 
+// What an 80-column screen has room for, beside its margins and its scroll bar.
+const page_width = 76
+
 // Returns every station's sheet, with a form feed between them so that each starts a new page.
 pub fn all_stations(board: Board) -> Text {
   List.filled_by(board.line.stations.size, station => one_station(board, station)).join("\x0c")
@@ -52,10 +55,39 @@ fn task_table(board: Board, station: Size, found: Pace) -> Text {
 
   rows.push(["", "Total"] + found.work_by_model.map(time => "{time}"))
 
-  // Tools and prerequisites go below their task, since columns for them would outgrow the page.
+  tables = split_for_page(rows).map(format_rows)
+  ([with_task_notes(tables[0], board, tasks)] + tables[1..]).join("\n")
+}
+
+// Divides a table's columns among as many tables as it takes to fit the page. Each repeats the
+// first two columns, and has at least one other.
+fn split_for_page(rows: [List<Text>]) -> List<List<List<Text>>> {
+  widths = List.filled_by(
+    rows[0].size,
+    column => rows.map(row => unicode.display_width(row[column])).max() else panic("it has rows"),
+  )
+
+  var tables = List<List<List<Text>>>(), first = 2
+  while first < widths.size {
+    var end = first + 1
+    while end < widths.size and table_width(widths[..2] + widths[first..=end]) <= page_width {
+      end += 1
+    }
+
+    tables.push(rows.map(row => row[..2] + row[first..end]))
+    first = end
+  }
+
+  tables
+}
+
+fn table_width(widths: [Int]) -> Int { widths.sum() + 2 * (widths.size - 1) }
+
+// Tools and prerequisites go below their task, since columns for them would outgrow the page.
+fn with_task_notes(table: Str, board: Board, tasks: [Task]) -> Text {
   indent = " ".repeat("{tasks.size}.".size + 4)
   var text = ""
-  for row, line in format_rows(rows).lines() {
+  for row, line in table.lines() {
     text.add("{line}\n")
     task = tasks.get(row - 1) else continue
     if not task.tools.is_empty() { text.add("{indent}Tools: {task.tools.join(", ")}\n") }

@@ -81,13 +81,15 @@ def heading(plan, number, station):
     yield f"Space: {station['length_m']:.2f} m, or {math.floor(space(plan, station))} s"
 
 
-def task_table(plan, station, places):
-    yield "Task, in seconds " + " ".join(plan["models"])
-    for step, task in enumerate(station["tasks"], 1):
-        yield f"{step}. {task['name']} " + " ".join(str(task["seconds"][model]) for model in plan["models"])
-        if task["after"]:
-            yield "After: " + ", ".join(f"{name} ({places[name][0]})" for name in sorted(task["after"], key=places.get))
-    yield "Total " + " ".join(map(str, work_by_model(plan, station).values()))
+def task_tables(plan, station, places):
+    # The steps and the tasks' names take 21 columns. M0 to M9 take 4 each, and the other models 5.
+    for models in (plan["models"][:13], plan["models"][13:]):
+        yield "Task, in seconds " + " ".join(models)
+        for step, task in enumerate(station["tasks"], 1):
+            yield f"{step}. {task['name']} " + " ".join(str(task["seconds"][model]) for model in models)
+            if task["after"] and "M0" in models:
+                yield "After: " + ", ".join(f"{name} ({places[name][0]})" for name in sorted(task["after"], key=places.get))
+        yield "Total " + " ".join(str(work_by_model(plan, station)[model]) for model in models)
 
 
 def outcome(plan, station):
@@ -120,7 +122,7 @@ def check_sheets(plan, sheets):
     assert len(pages) == STATIONS
     for page, (number, station) in zip(pages, stations):
         found = [" ".join(row.split()) for row in page.splitlines() if row]
-        expected = [*heading(plan, number, station), *task_table(plan, station, places), *outcome(plan, station)]
+        expected = [*heading(plan, number, station), *task_tables(plan, station, places), *outcome(plan, station)]
         for found_row, expected_row in zip_longest(found, expected):
             assert found_row == expected_row, f"sheet {number} has {found_row!r} in place of {expected_row!r}"
 
