@@ -1,5 +1,5 @@
 // A Session runs the view with no terminal.
-import ./fixtures { down, layout, left, right, small_board, small_plan, up }
+import ./fixtures { down, layout, left, right, single_spaced, small_board, small_plan, up }
 import ./plan
 
 fn render(edit session: ui.Session, edit app: App) -> tui.Frame {
@@ -157,6 +157,10 @@ test "a sheet's table doesn't wrap when the models are too wide for the page" {
   screen = screen_with_models("Silverado 1500 Work Truck", "Silverado 1500 High Country Max", "w")
   expect screen.contains("Task, in seconds  Silverado 1500 Work Truck")
   expect screen.contains("Task, in seconds  Silverado 1500 High Country Max")
+}
+
+test "a long model name doesn't cut off the size of an overrun" {
+  expect single_spaced(screen_with_models("Base", "Jetta GLI 2.0T", "nn")).contains("by 15 s.")
 }
 
 test "? explains the keys and the marks" {
