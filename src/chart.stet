@@ -109,5 +109,11 @@ fn explain(app: App, pace: Pace) {
   model = app.board.line.models[app.board.line.sequence[app.car]]
   sum = "{visit.late_start} s late + {visit.work} s of work in {pace.space} s of space"
   outcome = if visit.overrun > 0 { "Overruns by {visit.overrun} s" } else { "Keeps up" }
-  ui.label(" Car {app.car + 1}, {model}: {sum}. {outcome}.", style: describe(visit).1)
+  (before, after) = (" Car {app.car + 1}, ", ": {sum}. {outcome}.")
+
+  // If the row is too long, the model's name gives way before any number does.
+  ui.canvas(height: :fixed(1), (edit frame) => {
+    name = tui.truncate(model, max(frame.columns - tui.display_width(before + after), 1))
+    frame.put(0, 0, tui.truncate(before + name + after, frame.columns), describe(visit).1)
+  })
 }

@@ -3,7 +3,6 @@ import random
 import extra/term_ui as ui
 import ./app { App }
 import ./board { Board, Line, Name, Station, TaskDetails }
-import ./fixtures { single_spaced }
 import ./view
 
 // Returns up to a dozen different names of up to 30 letters, which often begin alike.
@@ -65,14 +64,19 @@ test "on a sheet, each time is in its task's row and under its model's name" (se
   }
 }
 
-test "each car is explained in full" (seed: u32) {
+test "a car's explanation has all its numbers, and as much of its model's name as fits" (
+  seed: u32,
+) {
   var app = draw_app(seed), late = 0
   for car, name in copy app.board.line.models {
     work = app.board.tasks.sum(task => task.seconds[car])
     outcome = if late + work > 75 { "Overruns by {late + work - 75} s" } else { "Keeps up" }
-    expect single_spaced(screen_rows(edit app, 24).join(" ")).contains(
-      "Car {car + 1}, {name}: {late} s late + {work} s of work in 75 s of space. {outcome}."
-    )
+    row = screen_rows(edit app, 24)[22]
+    (start, rest) = row.cut(':')
+    expect rest == " {late} s late + {work} s of work in 75 s of space. {outcome}."
+
+    whole = " Car {car + 1}, {name}"
+    expect start == whole or (row.char_count() == 80 and whole.starts_with(start.trim_suffix("…")))
 
     late = max(late + work - 60, 0)
     app.apply(:next_car)
