@@ -163,6 +163,11 @@ test "a long model name doesn't cut off the size of an overrun" {
   expect single_spaced(screen_with_models("Base", "Jetta GLI 2.0T", "nn")).contains("by 15 s.")
 }
 
+test "the chart tells apart models whose names begin alike" {
+  expect chart_row(screen_with_models("Silverado WT", "Silverado LTZ", ""), "Model")
+    == "Model Silverado WT Silverado L… Silverado L… Silverado L…"
+}
+
 test "? explains the keys and the marks" {
   expect screen_after("?").contains("Go to the next overrun") and screen_after("?").contains("21!")
   expect screen_after("??") == screen_after("")
