@@ -82,3 +82,23 @@ test "a car's explanation has all its numbers, and as much of its model's name a
     app.apply(:next_car)
   }
 }
+
+// Returns the words that follow the title on one of the chart's rows.
+fn chart_words(rows: [Text], title: Str) -> List<Text> {
+  row = rows.first_where(row => row.starts_with("│{title}")) else panic("there's no such row")
+  row.trim_prefix("│{title}").trim_suffix("│").words().map(word => copy word)
+}
+
+test "the chart names each car by the start of its model's name, and no two models alike" (
+  seed: u32,
+) {
+  var app = draw_app(seed), labels = Set<Text>()
+  models = copy app.board.line.models
+  for car, name in models {
+    rows = screen_rows(edit app, 24)
+    at = chart_words(rows, "Car, of {models.size}").find("{car + 1}") else panic("it isn't shown")
+    label = chart_words(rows, "Model")[at]
+    expect name.starts_with(label.trim_suffix("…")) and labels.add(label)
+    app.apply(:next_car)
+  }
+}
