@@ -27,6 +27,7 @@
 - A change is saved within about half a second, before Ctrl-Z suspends the program, and at exit. Saving lays the JSON out afresh, and makes the file again if it was deleted.
 - A save that fails is shown and tried again. If it still fails at exit, the plan is printed on standard output, and the exit code is 1.
 - Reloading a plan that someone else has changed drops any unsaved changes, and the undo history.
+- The chart cuts the models' names to 10 columns, or to as many more as it takes to tell them apart. The selected task's details end in … if they don't fit their row.
 - If a sheet's models don't fit in 76 columns, they're divided among several tables. Tools and prerequisites are in the first.
 - `p` writes the sheets for the board that's shown. It warns if someone else has changed the plan since, or if the plan can't be read.
 - `p` replaces the last file of work sheets, but never the plan, and never takes the name of a plan that was deleted. A station that doesn't pass still gets a sheet, which says so.

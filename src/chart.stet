@@ -2,11 +2,12 @@
 import extra/term_ui as ui
 import extra/tui { Frame, Style }
 import ./app { App }
+import ./board { Name }
 import ./pace { Pace, Visit }
 import ./scrolling
 
 const title_width = 18
-const max_model_width = 10
+const usual_model_width = 10
 const heading_rows = 2
 
 // Shows at most `station_rows` stations.
@@ -34,7 +35,8 @@ pub fn show(app: App, paces: [Pace], station_rows: Size) {
 
 fn draw_grid(edit frame: Frame, app: App, paces: [Pace], first_station: Size, end_station: Size) {
   line = app.board.line
-  width = cell_width(app, paces)
+  labels = model_labels(line.models, frame.columns - title_width - 1)
+  width = cell_width(app, paces, labels)
   room = max((frame.columns - title_width) / width, 1)
   (first_car, end_car) = scrolling.window(line.sequence.size, app.car, room)
 
@@ -54,12 +56,7 @@ fn draw_grid(edit frame: Frame, app: App, paces: [Pace], first_station: Size, en
     column = title_width + (car - first_car) * width
     heading = Style { bold: car == app.car, dim: car != app.car }
     frame.put(column, 0, cell("{car + 1} ", width), heading)
-    frame.put(
-      column,
-      1,
-      cell("{tui.truncate(line.models[line.sequence[car]], max_model_width)} ", width),
-      heading,
-    )
+    frame.put(column, 1, cell("{labels[line.sequence[car]]} ", width), heading)
     for station in first_station..end_station {
       (text, style) = describe(paces[station].visits[car])
       is_selected = station == app.station and car == app.car
@@ -71,18 +68,25 @@ fn draw_grid(edit frame: Frame, app: App, paces: [Pace], first_station: Size, en
   }
 }
 
+// Shortens the models' names, but not so far that two look alike, if there's room.
+fn model_labels(models: [Name], room: Int) -> List<Text> {
+  var width: Size = usual_model_width
+  loop {
+    labels = models.map(model => tui.truncate(model, width))
+    if Set.of(labels).size == labels.size or width >= room { return labels }
+    width += 1
+  }
+}
+
 // No number is ever cut short, and each cell ends in a column for its mark.
-fn cell_width(app: App, paces: [Pace]) -> Size {
+fn cell_width(app: App, paces: [Pace], labels: [Text]) -> Size {
   var largest = app.board.line.sequence.size
   for each in paces {
     for visit in each.visits { largest = max(largest, visit.carried) }
   }
 
   var width = "{largest}".size + 1
-  for model in app.board.line.models {
-    width = max(width, min(tui.display_width(model), max_model_width))
-  }
-
+  for label in labels { width = max(width, tui.display_width(label)) }
   width + 1
 }
 
