@@ -83,7 +83,8 @@ Stations are listed in the order of the line, and tasks in the order they're don
 - The text of the work sheets, the numbers on the screen, what the keys do to the board, and which plans open. These are compared with a plain model (src/plain_line.tests), on generated lines of up to 5 stations and 40 cars.
 - That a saved plan reads back as the same board, so that `p` and `--print` give the same sheets.
 - That a plan survives a failing disk, a kill, a power cut, and several boards saving at once, and that a change is saved soon and at exit.
-- Scrolling, the gauge's bar, a lane's marks and the wording of refusals, by examples. Colors aren't tested.
+- Scrolling, the gauge's bar, a lane's marks and the wording of refusals, by examples.
+- That on the board, the marks of an overrun are red and a pass never is, and that "ends behind" is yellow. Other colors aren't tested.
 - Every line of the sheets for 300 stations, 4,500 tasks and 2,000 cars, against a separate calculation.
 
 ## What's checked at run time

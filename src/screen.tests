@@ -122,3 +122,17 @@ test "the numbers on the screen agree with a plain line" (seed: u32) {
   check_chart(screen, line, car)
   check_explanation(screen, line, station, car)
 }
+
+test "an overrun is red wherever it's marked, and a pass never is" (seed: u32) {
+  var app = App.new(plan.parse(PlainLine.new(seed).json())), session = ui.Session.new((132, 30))
+  app.apply(:next_overrun)
+  frame = session.render((edit provider) => with ui.View = edit provider { view.show(edit app) })
+  for row in frame.runs() {
+    for run in row {
+      is_overrun = ["✗", "▓", "Overruns"].any(mark => run.text.contains(mark))
+        or run.text.trim().ends_with("!")
+      if not run.text.is_blank() { expect (run.style.color == :red) == is_overrun }
+      if run.text.contains("ends behind") { expect run.style.color == :yellow }
+    }
+  }
+}
