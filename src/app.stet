@@ -64,6 +64,11 @@ pub fn App.apply(edit self, action: Action) {
   claim if old @is_holding and action == :go(:down) { is_reordered(old self, self, 1) }
   claim if @notice is some(:refusal(_)) { @board == old @board }
 
+  spec paces = pace.at_every_station(old @board)
+  claim if action is :next_overrun and not paces.all(each => each.passes()) {
+    paces[@station].visits[@car].overrun > 0
+  }
+
   // Apart from an undo, only carrying moves a task, and only + and - change the speed.
   claim match action {
     :undo => true

@@ -53,6 +53,8 @@ pub fn PlanFile.save(edit self, board: Board) {
     @holds(board) and ((old self).holds(board) or io.update returned _)
   }
 
+  claim if succeeds and not (old self).holds(board) { @contents == plan.format(board) }
+
   // A board that wasn't saved never passes for saved, so it's tried again.
   claim if fails { not @holds(board) }
 
@@ -61,6 +63,8 @@ pub fn PlanFile.save(edit self, board: Board) {
   text = plan.format(board)
   path = @path
   io.update(path, found => {
+    claim if succeeds { result == text.bytes }
+
     // What someone else has put there is never replaced.
     claim if succeeds and found is some(bytes) {
       bytes == (old @contents).bytes or (old @unconfirmed is some(sent) and bytes == sent.bytes)
