@@ -4,6 +4,9 @@
 - **What is "keeping up"?** Here a worker keeps up on a car by finishing it before it leaves her space. She may start the next one late, as long as she finishes that one in her space too. To allow no carry-over at a station, make it as long as the distance between cars.
 - **Does anyone help after an overrun?** Here nobody does, and the line doesn't stop. Every unfinished second goes on to the next car, and the next station isn't held up.
 - **Does the sequence repeat?** Here it runs once, and every worker starts it on time. A station can pass and still end the sequence behind. The board and the work sheet then say so.
+- **Can one worker have two stations?** Here each station is judged alone, and a worker's name is only a label, since two people may share one. So "Ana" passes at two stations that each take 55 s of a 60 s cycle. The alternative is to refuse a plan that names a worker twice.
+- **Should a reload be undoable?** Here it isn't. If an editor that had the plan open saves over the supervisor's moves, `r` loads that version, and the moves are gone. The alternative is to keep the board from before the reload, for `u`.
+- **May the plan be edited while tasks are being moved?** Here it may. An editor's save in the instant before the board's own is lost without warning, which is the one exception to rule 6. Only saving the board to a file of its own would rule that out.
 - **Which language?** The plant is in Mexico, but the brief is in English, and so is the program. Names may be in any language.
 
 ## Rules that must always hold

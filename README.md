@@ -76,13 +76,15 @@ Stations are listed in the order of the line, and tasks in the order they're don
 
 **Plans and files** (src/plan.stet, src/plan_file.stet and src/main.stet). These proofs stop at the JSON library and the calls that write a file.
 - A board that's opened has its plan's speed, sequence, stations, tasks and times, and the plan that's made from a board has the board's.
-- A save refuses a file that holds anything but what this program remembers reading or writing there. A board whose save failed isn't taken as saved.
+- A save writes the board's plan, and refuses a file that holds anything but what this program remembers reading or writing there. A board whose save failed isn't taken as saved.
 - Only saving and `p` change any file, and `p` writes only after checking that its file isn't the plan. That check is only tested.
 
 ## What's only tested
 - The text of the work sheets, the numbers on the screen, what the keys do to the board, and which plans open. These are compared with a plain model (src/plain_line.tests), on generated lines of up to 5 stations and 40 cars.
-- That a saved plan reads back as the same board, so that `p` and `--print` give the same sheets.
-- That a plan survives a failing disk, a kill, a power cut, and several boards saving at once, and that a change is saved soon and at exit.
+- That a saved plan reads back as the same board, so that `p` and `--print` give the same sheets, and that `p` warns if the plan has been changed elsewhere.
+- That a plan survives a failing disk, a kill, a power cut, and several boards saving at once, and that a change is saved soon, before Ctrl-Z and at exit.
+- That a thousand changes to a line of 900 tasks fit in about 16 MB.
+- That at 80 columns, with names of up to 30 letters, a sheet's times stay under their models, the chart tells the models apart, and a car's explanation has all its numbers.
 - Scrolling, the gauge's bar, a lane's marks and the wording of refusals, by examples.
 - That on the board, the marks of an overrun are red and a pass never is, and that "ends behind" is yellow. Other colors aren't tested.
 - Every line of the sheets for 300 stations, 4,500 tasks and 2,000 cars, against a separate calculation.
