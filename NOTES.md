@@ -1,13 +1,8 @@
 # Notes
 
 ## Open questions
-- **What is "keeping up"?** Here a worker keeps up on a car by finishing it before it leaves her space. She may start the next one late, as long as she finishes that one in her space too. To allow no carry-over at a station, make it as long as the distance between cars.
-- **Does anyone help after an overrun?** Here nobody does, and the line doesn't stop. Every unfinished second goes on to the next car, and the next station isn't held up.
-- **Does the sequence repeat?** Here it runs once, and every worker starts it on time. A station can pass and still end the sequence behind. The board and the work sheet then say so.
 - **Can one worker have two stations?** Here each station is judged alone, and a worker's name is only a label, since two people may share one. So "Ana" passes at two stations that each take 55 s of a 60 s cycle. The alternative is to refuse a plan that names a worker twice.
 - **Should a reload be undoable?** Here it isn't. If an editor that had the plan open saves over the supervisor's moves, `r` loads that version, and the moves are gone. The alternative is to keep the board from before the reload, for `u`.
-- **May the plan be edited while tasks are being moved?** Here it may. An editor's save in the instant before the board's own is lost without warning, which is the one exception to rule 6. Only saving the board to a file of its own would rule that out.
-- **Which language?** The plant is in Mexico, but the brief is in English, and so is the program. Names may be in any language.
 
 ## Rules that must always hold
 1. A task never comes before its prerequisites, whether at an earlier station or earlier at the same one.
@@ -15,19 +10,22 @@
 3. Moving tasks never changes a model's total work in seconds.
 4. A station passes only if it keeps up on every car in the sequence.
 5. A move that breaks no rule is allowed, and one that's refused changes nothing.
-6. Saving never damages my plan, or overwrites what someone else has changed in it.
+6. Saving never damages my plan, or overwrites what someone else has changed in it. The one exception is an editor's save in the same instant as the board's.
 7. The same plan always gives the same work sheets, whatever moves led to it.
 
 ## Other rules
 - A task that's carried down the line is done first at its new station, and one that's carried up the line is done last. It skips stations that lack its fixed tools. Each step is a change, and Esc puts a task down where it is.
 - A task's prerequisites are listed in the order that they're done on the line.
-- Finishing exactly at the edge of the space counts as keeping up. The space is shown in whole seconds, rounded down.
+- Keeping up on a car is finishing it within the space, even after a late start or exactly at the edge. The space is shown in whole seconds, rounded down.
+- Nobody helps after an overrun, so every unfinished second goes on to the next car. The next station isn't held up, since the line already fails.
+- The sequence runs once, and every worker starts it on time. A station can pass and still end it behind, and the board and the work sheet then say so.
+- The program is in English. Names may be in any language.
 - A task needs a time for every model, even if that's 0. Prerequisites and tools apply to all models alike.
 - Times are whole seconds from 0 to 86,400, and a cycle is at least 1. Lengths are from 0.01 to 10,000 m, to the centimeter.
 - Names are matched exactly. No two tasks, stations or models share one, and no tool is both a hand tool and a fixed one.
 - A plan that breaks a rule, has an unknown field or has no cars or stations isn't opened. The program says why, and exits with 1.
 - Tasks, stations and the sequence are edited in the plan's file, and not on the board.
-- A change is saved within about half a second, before Ctrl-Z suspends the program, and at exit. Saving lays the JSON out afresh, and makes the file again if it was deleted.
+- A change is saved into the plan itself, within about half a second, before Ctrl-Z suspends the program, and at exit. Saving lays the JSON out afresh, and makes the file again if it was deleted.
 - A save that fails is shown and tried again. If it still fails at exit, the plan is printed on standard output, and the exit code is 1.
 - Reloading a plan that someone else has changed drops any unsaved changes, and the undo history.
 - The chart cuts the models' names to 10 columns, or to as many more as it takes to tell them apart. The selected task's details end in … if they don't fit their row.
