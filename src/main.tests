@@ -145,6 +145,74 @@ test "r keeps the board if the file is unchanged or has a mistake" with scenario
   })
 }
 
+fn example_at(cycle: Int) -> Text {
+  example.replace(`"cycle_seconds": 60`, "\"cycle_seconds\": {cycle}")
+}
+
+fn copy_name(number: Int) -> Text { "plan.json.before-reload-{number}" }
+
+fn kept_board(number: Int) -> board.Board {
+  plan.parse(read_file(copy_name(number)) else panic("there's no such copy"))
+}
+
+test "r keeps the board that it replaces, with its unsaved changes" with scenarios {
+  scenarios.run(main, autostart: false, () => {
+    write_file("plan.json", example)
+    app = open_board()
+    app.type_text("{right}{down.repeat(3)} {right}{right} ")
+    wait(1s)
+    write_file("plan.json", example_at(62))
+    press(app, "+", "Not saved")
+    press(app, "r", "every 62 s")
+    expect screen(app).contains(copy_name(1)) and read_file("plan.json") == example_at(62)
+    expect kept_board(1).cycle == 59 and layout(kept_board(1)).contains("| Sun visors Amplifier")
+    press(app, "{right}{down.repeat(3)}", "Sun visors: Base 7 s")
+
+    first_copy = read_file(copy_name(1))
+    press(app, "-", "every 63 s")
+    write_file("plan.json", example_at(65))
+    press(app, "r", copy_name(2))
+    expect kept_board(2).cycle == 63 and read_file(copy_name(1)) == first_copy
+    expect exit_code_after(app, "uq") == 0 and read_file("plan.json") == example_at(65)
+  })
+}
+
+test "r writes no copy of a board that's as it was opened, or that stays" with scenarios {
+  scenarios.run(main, autostart: false, () => {
+    write_file("plan.json", example)
+    app = open_board()
+    app.type_text("+u")
+    wait(1s)
+    write_file("plan.json", example_at(62))
+    press(app, "r", "every 62 s")
+    expect read_file(copy_name(1)) is none
+
+    app.type_text("+")
+    wait(1s)
+    write_file("plan.json", "\{")
+    press(app, "r", "Not reloaded: the plan has a mistake")
+    expect screen(app).contains("every 61 s") and read_file(copy_name(1)) is none
+  })
+}
+
+test "r reloads nothing if it can't write the copy" with scenarios {
+  scenarios.run(main, autostart: false, () => {
+    write_file("plan.json", example)
+    app = open_board()
+    app.type_text("+")
+    wait(1s)
+    write_file("plan.json", example_at(62))
+    set_disk_fault(:full)
+    press(app, "r", "Not reloaded: can't keep a copy of your board")
+    expect screen(app).contains("every 59 s")
+
+    // The plan is still someone else's, so the next change isn't saved over it.
+    set_disk_fault(:ok)
+    press(app, "u", "every 60 s")
+    expect exit_code_after(app, "q") == 1 and read_file("plan.json") == example_at(62)
+  })
+}
+
 test "a full disk is reported, and the save is made once there's room" with scenarios {
   scenarios.run(main, autostart: false, () => {
     write_file("plan.json", small_plan)
