@@ -308,6 +308,72 @@ test "whatever has happened to the plan, p gives its sheets or says that it may 
   })
 }
 
+table Change | keys: Str {
+  nothing    | ""
+  speed_up   | "+"
+  undone     | "+u"
+  reversed   | "+-"
+  carry      | hinge_to_trim
+}
+
+// What happens between one r and the next.
+data Round { saved: Change, outside: Happening, later: Change, is_disk_full: Bool }
+  where outside is not :reload
+
+fn shown_sheets(app: HostProcess) -> Text? {
+  press(app, "p", "Wrote")
+  read_file("work-sheets.txt")
+}
+
+fn plan_and_copies() -> List<Text?> {
+  List.filled_by(8, number => read_file(if number == 0 { "plan.json" } else { copy_name(number) }))
+}
+
+test "whatever has happened, r loses no board that she made, and overwrites no file" (
+  rounds: [Round; 3],
+  taken: [Bool; 3],
+) with scenarios {
+  scenarios.run(main, autostart: false, () => {
+    write_file("plan.json", small_plan)
+    for at, is_taken in taken {
+      if is_taken { write_file(copy_name(at + 1), "someone's file") }
+    }
+
+    app = open_board()
+    var loaded = run_command("plan.json --print").stdout
+    for round in rounds {
+      app.type_text(round.saved.keys)
+      wait(1s)
+      round.outside.play(app)
+      app.type_text("{round.later.keys},")  // The comma clears the notice.
+      wait(1s)
+      (made, before) = (shown_sheets(app), plan_and_copies())
+
+      if round.is_disk_full { set_disk_fault(:full, optional: true) }
+      app.type_text("r")
+      wait(1s)
+      set_disk_fault(:ok)
+
+      var expected = copy before
+      if screen(app).contains("Reloaded the plan") {
+        if made != loaded {
+          free = 1 + (before[1..].find(none) else panic("a name is free"))
+          expect run_command("{copy_name(free)} --print").stdout == made
+          expect screen(app).contains(copy_name(free))
+          expected[free] = read_file(copy_name(free))
+        }
+
+        loaded = run_command("plan.json --print").stdout
+        expect shown_sheets(app) == loaded
+      } else {
+        expect shown_sheets(app) == made
+      }
+
+      expect plan_and_copies() == expected
+    }
+  })
+}
+
 test "the work sheets never overwrite the plan" with scenarios {
   scenarios.run(main, autostart: false, () => {
     write_file("plan.json", small_plan)
