@@ -2,7 +2,6 @@
 
 ## Open questions
 - **Can one worker have two stations?** Here each station is judged alone, and a worker's name is only a label, since two people may share one. So "Ana" passes at two stations that each take 55 s of a 60 s cycle. The alternative is to refuse a plan that names a worker twice.
-- **Should a reload be undoable?** Here it isn't. If an editor that had the plan open saves over the supervisor's moves, `r` loads that version, and the moves are gone. The alternative is to keep the board from before the reload, for `u`.
 
 ## Rules that must always hold
 1. A task never comes before its prerequisites, whether at an earlier station or earlier at the same one.
@@ -12,6 +11,7 @@
 5. A move that breaks no rule is allowed, and one that's refused changes nothing.
 6. Saving never damages my plan, or overwrites what someone else has changed in it. The one exception is an editor's save in the same instant as the board's.
 7. The same plan always gives the same work sheets, whatever moves led to it.
+8. After a reload, I can still open the board that I had made, and keeping it never overwrites a file.
 
 ## Other rules
 - A task that's carried down the line is done first at its new station, and one that's carried up the line is done last. It skips stations that lack its fixed tools. Each step is a change, and Esc puts a task down where it is.
@@ -27,7 +27,7 @@
 - Tasks, stations and the sequence are edited in the plan's file, and not on the board.
 - A change is saved into the plan itself, within about half a second, before Ctrl-Z suspends the program, and at exit. Saving lays the JSON out afresh, and makes the file again if it was deleted.
 - A save that fails is shown and tried again. If it still fails at exit, the plan is printed on standard output, and the exit code is 1.
-- Reloading a plan that someone else has changed drops any unsaved changes, and the undo history.
+- `r` writes no copy if it finds the plan unchanged, or can't open it. A copy goes beside the plan's path as it was given, even if that's a link. A folder or a link takes a name as a file does, and copies are never removed.
 - The chart cuts the models' names to 10 columns, or to as many more as it takes to tell them apart. The selected task's details end in … if they don't fit their row.
 - If a sheet's models don't fit in 76 columns, they're divided among several tables. Tools and prerequisites are in the first.
 - `p` writes the sheets for the board that's shown. It warns if someone else has changed the plan since, or if the plan can't be read.

@@ -22,6 +22,8 @@ Roof and Floor both overrun when Lux cars come together. Press `n` to see where.
 | `r` | Reload the plan, after it has been edited elsewhere |
 | `?` `q` | Explain the marks on the screen, or quit |
 
+A reload can't be undone. So if the board differs from the one that was opened or last reloaded, `r` first keeps it, with any unsaved changes, as a plan of its own. For plan.json that's plan.json.before-reload-1, or the lowest number whose name is free, and the notice names it. If the copy can't be written, `r` says why, and the board and its undo history stay.
+
 To send the sheets to standard output, one to a page, without opening the board:
 
     tmp/main tmp/plan.json --print
@@ -77,12 +79,14 @@ Stations are listed in the order of the line, and tasks in the order they're don
 **Plans and files** (src/plan.stet, src/plan_file.stet and src/main.stet). These proofs stop at the JSON library and the calls that write a file.
 - A board that's opened has its plan's speed, sequence, stations, tasks and times, and the plan that's made from a board has the board's.
 - A save writes the board's plan, and refuses a file that holds anything but what this program remembers reading or writing there. A board whose save failed isn't taken as saved.
-- Only saving and `p` change any file, and `p` writes only after checking that its file isn't the plan. That check is only tested.
+- `r` replaces a board that differs from the one it remembers loading only after writing that board's plan, by a call that refuses a name that's taken. A reload that fails leaves the board as it was. The copy's name is only tested.
+- Only saving, `r`'s copy and `p` change any file, and `p` writes only after checking that its file isn't the plan. That check is only tested.
 
 ## What's only tested
 - The text of the work sheets, the numbers on the screen, what the keys do to the board, and which plans open. These are compared with a plain model (src/plain_line.tests), on generated lines of up to 5 stations and 40 cars.
 - That a saved plan reads back as the same board, so that `p` and `--print` give the same sheets, and that `p` warns if the plan has been changed elsewhere.
 - That a plan survives a failing disk, a kill, a power cut, and several boards saving at once, and that a change is saved soon, before Ctrl-Z and at exit.
+- That `r`'s copy opens as the board that was shown, and takes the lowest free name, and that it survives a power cut and several boards reloading at once.
 - That a thousand changes to a line of 900 tasks fit in about 16 MB.
 - That at 80 columns, with names of up to 30 letters, a sheet's times stay under their models, the chart tells the models apart, and a car's explanation has all its numbers.
 - Scrolling, the gauge's bar, a lane's marks and the wording of refusals, by examples.

@@ -27,8 +27,8 @@ const time_to_stop = 5s
 
 const save_interval = 500ms
 
-// Nothing else can change a file, so nothing gets past these two functions' checks.
-claim never uses files except [files.read, PlanFile.save, write_sheets]
+// Nothing else can change a file, so nothing gets past these functions' checks.
+claim never uses files except [files.read, PlanFile.save, PlanFile.reload, write_sheets]
 
 type State { app: App, file: PlanFile, sheets_path: Path }
 
@@ -47,20 +47,25 @@ fn autosave(edit state: State) {
 fn save(edit state: State) {
   state.app.save_problem = none
   state.file.save(state.app.board) catch e {
-    advice = if e.is_conflict { " Press r to load it and drop your unsaved changes." } else { "" }
+    advice = if e.is_conflict { " Press r to load it and keep a copy of your work." } else { "" }
     state.app.save_problem = "{e.message}.{advice}"
   }
 }
 
 fn reload(edit state: State) {
-  changed = state.file.reload() catch e {
+  // The board is only replaced by a reload that had the chance to keep it.
+  claim PlanFile.reload(_, old state.app.board) returned :reloaded(_)
+    or state.app.board == old state.app.board
+
+  outcome = state.file.reload(state.app.board) catch e {
     state.app.notice = :refusal("Not reloaded: {e.message}.")
     return
   }
 
-  if changed is some(board) {
-    state.app = App.new(board)
-    state.app.notice = :info("Reloaded the plan.")
+  if outcome is :reloaded(copy_path) {
+    kept = if copy_path is some(path) { " Your board is kept in {path.display()}." } else { "" }
+    state.app = App.new(state.file.board)
+    state.app.notice = :info("Reloaded the plan.{kept}")
   } else {
     state.app.notice = :info("Nobody else has changed the plan.")
   }

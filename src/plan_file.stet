@@ -10,6 +10,8 @@ pub type PlanFile {
   pub readonly path: Path,
   // The board that was last loaded or saved.
   pub readonly board: Board,
+  // The board that was opened or last reloaded.
+  loaded: Board,
   // What this program last found in the file, or put there.
   contents: Text,
   // The text of a save that failed, which may have reached the file all the same.
@@ -22,15 +24,52 @@ pub fn PlanFile.open(path: Path) -> PlanFile {
     fail Problem { message: "the plan has a mistake: {e.reason}" }
   }
 
-  PlanFile { path, board, contents }
+  PlanFile { path, board, loaded: board, contents }
 }
 
-// Returns the file's board if someone else has changed the file, and otherwise none.
-pub fn PlanFile.reload(edit self) -> Board? {
+pub type Reload = unchanged | reloaded(copy_path: Path?)
+
+// Loads the file again if someone else has changed it. If the board that's shown isn't the one that
+// was loaded, it's first kept as a plan of its own.
+pub fn PlanFile.reload(edit self, shown: Board) -> Reload {
+  claim never uses files except [files.read, keep_copy]
+  claim if succeeds and result is :reloaded(_) and shown != old @loaded {
+    keep_copy(_, shown) returned _
+  }
+
+  claim if succeeds and (result is :unchanged or shown == old @loaded) { keep_copy never called }
+  claim if fails or result is :unchanged { identical(self, old self) } else { @loaded == @board }
+
   latest = PlanFile.open(@path)
-  if @is_ours(latest.contents) { return none }
+  if @is_ours(latest.contents) { return :unchanged }
+
+  copy_path = if shown == @loaded { none } else { keep_copy(@path, shown) }
   self = latest
-  @board
+  :reloaded(copy_path)
+}
+
+// Writes the board beside the plan, under the first name that's free.
+fn keep_copy(plan_path: Path, board: Board) -> Path {
+  // `save_new` refuses a name that's taken, even by a file that appears while it's writing.
+  claim never uses files except [io.save_new]
+  claim if succeeds {
+    any io.save_new(path, data, _) returned _ {
+      path == result and data == plan.format(board).bytes
+    }
+  }
+
+  text = plan.format(board)
+  var number = 0
+  loop {
+    number += 1
+    path: Path = "{plan_path}.before-reload-{number}"
+    io.save_new(path, text) catch e {
+      if e.reason is :exists { continue }
+      fail Problem { message: "can't keep a copy of your board: {e}" }
+    }
+
+    return path
+  }
 }
 
 // Returns false if someone else has changed the file, or if it can't be read to find out.
@@ -54,6 +93,7 @@ pub fn PlanFile.save(edit self, board: Board) {
   }
 
   claim if succeeds and not (old self).holds(board) { @contents == plan.format(board) }
+  claim @loaded == old @loaded
 
   // A board that wasn't saved never passes for saved, so it's tried again.
   claim if fails { not @holds(board) }
@@ -84,7 +124,7 @@ pub fn PlanFile.save(edit self, board: Board) {
     fail Problem { message: "{e}" }
   }
 
-  self = PlanFile { path, board, contents: text }
+  self = PlanFile { path, board, loaded: @loaded, contents: text }
 }
 
 fn PlanFile.is_ours(self, found: [u8]) -> Bool {

@@ -2,6 +2,7 @@ import file_details
 import sim
 import system { FakeDisk, FakeLog }
 import tasks
+import ./board { Cycle }
 import ./fixtures { small_plan }
 
 with Fs, Disk, FileInfo, FileControl = FakeDisk.new(), Log = FakeLog.new()
@@ -88,4 +89,59 @@ test "a path is the plan's exactly if writing to it would change the plan" {
   io.save(path, "sheets")
   found = io.read_text(plan_path) catch io.Error { reason: :missing, .. } { "" }
   expect is_at == (found == "sheets")
+}
+
+fn at_cycle(board: Board, cycle: Cycle) -> Board {
+  var changed = board
+  changed.cycle = cycle
+  changed
+}
+
+// Opens the small plan, which an editor then changes.
+fn edited_plan(path: Path) -> PlanFile {
+  io.save(path, small_plan)
+  file = PlanFile.open(path)
+  io.save(path, small_plan.replace("Doors", "Hoods"))
+  file
+}
+
+fn PlanFile.reload_at(edit self, cycle: Cycle) -> Path {
+  :reloaded(some(path)) = @reload(at_cycle(@board, cycle)) else panic("no copy was kept")
+  path
+}
+
+test "a copy goes beside the path as it was given, and a folder or a link takes a name" {
+  io.make_folders("line/link.before-reload-1")
+  io.save("other.json", "someone's file")
+  for (target, link) in [
+    ("../plan.json", "line/link"),
+    ("../other.json", "line/link.before-reload-2"),
+    ("missing.json", "line/link.before-reload-3"),
+  ] {
+    file_details.make_symlink(system.any_path(target), system.any_path(link))
+  }
+
+  var file = edited_plan("line/link")
+  expect file.reload_at(50).display() == "line/link.before-reload-4"
+  expect io.read_text("other.json") == "someone's file" and not io.exists("line/missing.json")
+}
+
+test "three boards that reload at once each get a copy of their own" {
+  opened = edited_plan("plan.json")
+  paths = simulate(only: [], () => tasks.map([57, 58, 59], cycle => {
+    var file = copy opened
+    file.reload_at(cycle)
+  }))
+
+  expect paths.map(path => PlanFile.open(path).board.cycle) == [57, 58, 59]
+}
+
+test "on a failing disk, a reload either keeps the board through a power cut or doesn't happen" {
+  var file = edited_plan("plan.json")
+  shown = at_cycle(file.board, 50)
+  kept = simulate(() => some(file.reload_at(50)) catch _ { none })
+  Disk.restart(Sim.below(9))
+
+  expect file.board.line.name == if kept is none { "Doors" } else { "Hoods" }
+  if kept is some(path) { expect PlanFile.open(path).board == shown }
 }

@@ -44,10 +44,10 @@ def make_plan():
     }
 
 
-def type_keys(keys):
+def type_keys(keys, plan="plan.json", once_open=lambda: None):
     keyboard, terminal = pty.openpty()
     fcntl.ioctl(terminal, termios.TIOCSWINSZ, struct.pack("4H", 50, 200, 0, 0))
-    program = subprocess.Popen([os.environ["PROGRAM"], "plan.json"], stdin=terminal, stdout=terminal)
+    program = subprocess.Popen([os.environ["PROGRAM"], plan], stdin=terminal, stdout=terminal)
     os.close(terminal)
 
     started, screen = time.monotonic(), b""
@@ -55,6 +55,7 @@ def type_keys(keys):
         screen += os.read(keyboard, 65536)
     opened = time.monotonic()
 
+    once_open()
     os.write(keyboard, keys)
     try:
         while os.read(keyboard, 65536):
@@ -148,3 +149,15 @@ with open("work-sheets.txt") as file:
 check_sheets(after, sheets)
 assert all(text in sheets for text in ["PASSES", "DOES NOT PASS", "Ends the sequence"])
 assert subprocess.check_output([os.environ["PROGRAM"], "plan.json", "--print"], text=True) == sheets
+
+# Reload a plan that's outside the working folder, where links have taken two names for its copy.
+os.mkdir("elsewhere")
+os.chdir("elsewhere")
+os.symlink(os.devnull, "../plan.json.before-reload-1")
+os.symlink("../missing", "../plan.json.before-reload-2")
+with open("edited.json", "w") as file:
+    json.dump(before, file)
+type_keys(b"+rq", "../plan.json", once_open=lambda: os.replace("edited.json", "../plan.json"))
+
+with open("../plan.json") as plan, open("../plan.json.before-reload-3") as kept:
+    assert json.load(plan) == before and json.load(kept) == {**after, "cycle_seconds": 58}
