@@ -35,6 +35,23 @@ pub fn small_board() -> Board {
   plan.parse(small_plan) catch e { panic("{e.reason}") }
 }
 
+// Returns a plan with a 60 s cycle and one model, for stations that come from `station_with`.
+pub fn one_model_plan(stations: [Text], cars: Size = 1) -> Text {
+  """
+    \{"line": "Line", "cycle_seconds": 60, "car_spacing_m": 6, "models": ["Base"],
+     "sequence": [{List.filled(cars, `"Base"`).join(", ")}], "stations": [{stations.join(", ")}]}
+    """
+}
+
+// Returns a station of 7.5 m with one task.
+pub fn station_with(name: Str, seconds: Int, worker: Str? = none) -> Text {
+  worker_field = if worker is some(known) { "\"worker\": \"{known}\", " } else { "" }
+  """
+    \{"name": "{name}", {worker_field}"length_m": 7.5,
+     "tasks": [\{"name": "Task at {name}", "seconds": \{"Base": {seconds}}}]}
+    """
+}
+
 // Returns the names of each station's tasks, as in "Harness Speaker | Window".
 pub fn layout(board: Board) -> Text {
   var lanes = List<Text>()

@@ -6,7 +6,7 @@ import server/scenarios {
   set_disk_fault, wait, start_command, write_file,
 }
 import ./board
-import ./fixtures { down, example, layout, right, small_plan }
+import ./fixtures { down, example, layout, one_model_plan, right, small_plan, station_with }
 
 fn screen(app: HostProcess) -> Text {
   var pane = tui.Pane.new(80, 24, 0)
@@ -51,6 +51,29 @@ test "it says why it can't start" with scenarios {
 
     write_file("plan.json", small_plan)
     expect run_command("plan.json").stderr.starts_with("balancer: can't use the terminal")
+  })
+}
+
+fn staffed_by(at_wiring: Str?, at_trim: Str?) -> Text {
+  one_model_plan([station_with("Wiring", 55, at_wiring), station_with("Trim", 55, at_trim)])
+}
+
+test "one worker at two stations is refused on opening, with --print and on r" with scenarios {
+  scenarios.run(main, autostart: false, () => {
+    mistake = `the plan has a mistake: "Ana" works at both "Wiring" and "Trim"`
+    write_file("plan.json", staffed_by("Ana", "Ana"))
+    for arguments in ["plan.json --print", "plan.json"] {
+      expect run_command(arguments) == CommandResult {
+        exit_code: 1,
+        stderr: "balancer: {mistake}. Two people need different names\n",
+      }
+    }
+
+    write_file("plan.json", each(staffed_by("Ana G.", "Ana R."), staffed_by(none, none)))
+    app = open_board()
+    press(app, "", "Every station passes")
+    write_file("plan.json", staffed_by("Ana", "Ana"))
+    press(app, "r", "Not reloaded: {mistake}")
   })
 }
 
