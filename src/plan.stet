@@ -39,11 +39,21 @@ Plan is Json { is_saved = true }
 pub data InvalidPlan { reason: Text }
 
 pub fn parse(contents: Str) -> Board {
+  claim if succeeds { shares_no_worker(result.line.stations) }
+
   plan = json.decode_strict<Plan>(contents) catch e {
     fail InvalidPlan { reason: with_line_number(e, contents) }
   }
 
   to_board(plan)
+}
+
+spec fn shares_no_worker(stations: [Station]) -> Bool {
+  every at, station in stations {
+    every earlier in 0..at {
+      station.worker is none or stations[earlier].worker != station.worker
+    }
+  }
 }
 
 // The plan and the board have the same line, and the same tasks in the same places.
