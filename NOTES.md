@@ -1,7 +1,7 @@
 # Notes
 
 ## Open questions
-- **Can one worker have two stations?** Here each station is judged alone, and a worker's name is only a label, since two people may share one. So "Ana" passes at two stations that each take 55 s of a 60 s cycle. The alternative is to refuse a plan that names a worker twice.
+None.
 
 ## Rules that must always hold
 1. A task never comes before its prerequisites, whether at an earlier station or earlier at the same one.
@@ -12,6 +12,7 @@
 6. Saving never damages my plan, or overwrites what someone else has changed in it. The one exception is an editor's save in the same instant as the board's.
 7. The same plan always gives the same work sheets, whatever moves led to it.
 8. After a reload, I can still open the board that I had made, and keeping it never overwrites a file.
+9. No plan that opens has one worker at two stations.
 
 ## Other rules
 - A task that's carried down the line is done first at its new station, and one that's carried up the line is done last. It skips stations that lack its fixed tools. Each step is a change, and Esc puts a task down where it is.
@@ -24,6 +25,7 @@
 - Times are whole seconds from 0 to 86,400, and a cycle is at least 1. Lengths are from 0.01 to 10,000 m, to the centimeter.
 - Names are matched exactly. No two tasks, stations or models share one, and no tool is both a hand tool and a fixed one.
 - A plan that breaks a rule, has an unknown field or has no cars or stations isn't opened. The program says why, and exits with 1.
+- A plan that names a worker at several stations is refused even if an earlier version saved it. The message names her first two.
 - Tasks, stations and the sequence are edited in the plan's file, and not on the board.
 - A change is saved into the plan itself, within about half a second, before Ctrl-Z suspends the program, and at exit. Saving lays the JSON out afresh, and makes the file again if it was deleted.
 - A save that fails is shown and tried again. If it still fails at exit, the plan is printed on standard output, and the exit code is 1.

@@ -48,7 +48,7 @@ To send the sheets to standard output, one to a page, without opening the board:
 ```
 A car comes every `cycle_seconds`, and `car_spacing_m` is from nose to nose. So a car stays in Wiring for 60 × 7.5 / 6 = 75 s, which is Ana's *space*. The first Lux takes her 70 s, so she starts the second 10 s late, and overruns by 5 s.
 
-Stations are listed in the order of the line, and tasks in the order they're done. `after` names a task's prerequisites. A hand tool goes with its task, and a fixed tool stays at each station that lists it.
+Stations are listed in the order of the line, and tasks in the order they're done. `after` names a task's prerequisites. A hand tool goes with its task, and a fixed tool stays at each station that lists it. A station needn't have a `worker`, but no two may have the same one, so two people need different names.
 
 ## What's proved
 **Placing tasks** (src/board.stet), on every board and after every move:
@@ -78,6 +78,7 @@ Stations are listed in the order of the line, and tasks in the order they're don
 
 **Plans and files** (src/plan.stet, src/plan_file.stet and src/main.stet). These proofs stop at the JSON library and the calls that write a file.
 - A board that's opened has its plan's speed, sequence, stations, tasks and times, and the plan that's made from a board has the board's.
+- No plan that opens has one worker at two stations.
 - A save writes the board's plan, and refuses a file that holds anything but what this program remembers reading or writing there. A board whose save failed isn't taken as saved.
 - `r` replaces a board that differs from the one it remembers loading only after writing that board's plan, by a call that refuses a name that's taken. A reload that fails leaves the board as it was. The copy's name is only tested.
 - Only saving, `r`'s copy and `p` change any file, and `p` writes only after checking that its file isn't the plan. That check is only tested.

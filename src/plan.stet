@@ -97,10 +97,12 @@ spec fn describes_task(written: PlanTask, task: Task, models: [Name]) -> Bool {
 
 fn to_board(plan: Plan) -> Board {
   claim if succeeds { describes(plan, result) and are_distinct(result.line.models) }
+  claim if succeeds { shares_no_worker(result.line.stations) }
 
   tasks = to_tasks(plan)
   require_unique("task", tasks.map(task => task.name))
   line = to_line(plan)
+  require_own_workers(line.stations)
   Board.new(line, tasks, plan.cycle_seconds) catch broken {
     fail InvalidPlan { reason: broken.message() }
   }
@@ -121,6 +123,18 @@ fn require_unique(kind: Str, names: [Name]) {
   for name in names {
     if not seen.add(name) {
       fail InvalidPlan { reason: "two {kind}s are named \"{name}\"" }
+    }
+  }
+}
+
+fn require_own_workers(stations: [Station]) {
+  claim succeeds == shares_no_worker(stations)
+
+  for at, station in stations {
+    worker = station.worker else continue
+    if stations[..at].first_where(other => other.worker == worker) is some(first) {
+      clash = "\"{worker}\" works at both \"{first.name}\" and \"{station.name}\""
+      fail InvalidPlan { reason: "{clash}. Two people need different names" }
     }
   }
 }

@@ -1,4 +1,4 @@
-import ./fixtures { example, small_plan }
+import ./fixtures { example, one_model_plan, small_plan, station_with }
 import ./pace
 import ./plain_line { PlainLine }
 
@@ -22,6 +22,19 @@ test "a mistake in a station is named" {
   expect mistake("fixed_tools", "fixed_tool").contains("line 9: fixed_tool isn't allowed here")
   expect mistake("Raúl", `Ra\fl`).ends_with("can't be blank, or have a control character")
   expect mistake(`"Ana",`, `"Ana"`).contains("line 9")
+}
+
+// Returns why a plan is refused whose stations, S1, S2 and so on, have these workers.
+fn staffing_mistake(workers: [Str?]) -> Text {
+  stations = List.filled_by(workers.size, at => station_with("S{at + 1}", 55, workers[at]))
+  _ = parse(one_model_plan(stations)) catch e { return e.reason }
+  "accepted"
+}
+
+test "a worker's first two stations are named, and workers' names are matched exactly" {
+  expect staffing_mistake(["Raúl", "Ana", none, "Ana", "Ana"])
+    == `"Ana" works at both "S2" and "S4". Two people need different names`
+  expect staffing_mistake([none, "Ana", "ana", none, "Ana ", "Aná", none]) == "accepted"
 }
 
 test "a task's times follow the order of the models" {
