@@ -1,5 +1,8 @@
 // A Session runs the view with no terminal.
-import ./fixtures { down, layout, left, right, single_spaced, small_board, small_plan, up }
+import ./fixtures {
+  down, layout, left, one_model_plan, right, single_spaced, small_board, small_plan, station_with,
+  up,
+}
 import ./plan
 
 fn render(edit session: ui.Session, edit app: App) -> tui.Frame {
@@ -111,6 +114,33 @@ test "a station that passes says if it ends even a second behind" {
   expect screen.contains("Raúl        ✓ ends behind")
 }
 
+fn frame_of(plan_text: Str, keys: Str = "") -> tui.Frame {
+  var app = App.new(plan.parse(plan_text)), session = ui.Session.new((80, 24))
+  session.send_keys(keys, uses_alt: false)
+  render(edit session, edit app)
+}
+
+// Returns the verdict at the end of the header, and its color.
+fn verdict_of(plan_text: Str, keys: Str = "") -> (Text, tui.Color) {
+  rows = frame_of(plan_text, keys).runs()
+  last = rows[0].last() else panic("there's no header")
+  (last.text.trim(), last.style.color)
+}
+
+// The last few stations lose a second on each car.
+fn twelve_stations(losing: Int, cars: Size) -> Text {
+  stations =
+    List.filled_by(12, at => station_with("S{at + 1}", if at < 12 - losing { 50 } else { 61 }))
+  one_model_plan(stations, cars)
+}
+
+test "the header counts the stations that end behind, even if they're off the screen" {
+  expect verdict_of(twelve_stations(losing: 1, cars: 15)) == ("✓ All pass, 1 ends behind", :yellow)
+  expect verdict_of(twelve_stations(losing: 1, cars: 15), "-") == ("✓ Every station passes", :green)
+  expect verdict_of(twelve_stations(losing: 2, cars: 15)) == ("✓ All pass, 2 end behind", :yellow)
+  expect verdict_of(twelve_stations(losing: 2, cars: 16)) == ("✗ Overruns at 2 of 12", :red)
+}
+
 test "a lane counts the tasks that it has no room for" {
   expect after_typing("", (80, 20)).1.contains("0 above, 2 below")
   expect after_typing("{down}{down}", (80, 20)).1.contains("2 above, 0 below")
@@ -147,10 +177,7 @@ test "w shows the work sheets, where the arrows turn pages and don't move a task
 
 // Returns the screen for the small plan, with its two models renamed.
 fn screen_with_models(base: Str, lux: Str, keys: Str) -> Text {
-  var app = App.new(plan.parse(small_plan.replace("Base", base).replace("Lux", lux)))
-  var session = ui.Session.new((80, 24))
-  session.send_keys(keys, uses_alt: false)
-  render(edit session, edit app).text()
+  frame_of(small_plan.replace("Base", base).replace("Lux", lux), keys).text()
 }
 
 test "a sheet's table doesn't wrap when the models are too wide for the page" {
