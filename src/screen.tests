@@ -1,6 +1,7 @@
 // Reads the numbers off the screen, and compares them with a plain line's.
 import random
 import extra/term_ui as ui
+import extra/tui
 import ./app { App }
 import ./fixtures { single_spaced }
 import ./plain_line { PlainLine, models }
@@ -20,15 +21,23 @@ fn overruns(line: PlainLine, station: Int) -> Int {
   line.cars(station).count(car => car.overrun > 0)
 }
 
-fn check_header(screen: [List<Text>], line: PlainLine) {
-  failing = List.filled_by(line.stations.size, at => overruns(line, at)).count(count => count > 0)
-  verdict = if failing == 0 {
-    "✓ Every station passes"
-  } else {
-    "✗ Overruns at {failing} of {line.stations.size}"
+fn verdict(line: PlainLine) -> (Text, tui.Color) {
+  var failing = 0, behind = 0
+  for station in 0..line.stations.size {
+    if overruns(line, station) > 0 { failing += 1 }
+    if line.cars(station)[line.sequence.size - 1].behind > 0 { behind += 1 }
   }
 
-  expect screen[0] == ["Plain {line.speed()} {verdict}"]
+  match (failing, behind) {
+    (0, 0) => ("✓ Every station passes", :green)
+    (0, 1) => ("✓ All pass, 1 ends behind", :yellow)
+    (0, _) => ("✓ All pass, {behind} end behind", :yellow)
+    else => ("✗ Overruns at {failing} of {line.stations.size}", :red)
+  }
+}
+
+fn check_header(screen: [List<Text>], line: PlainLine) {
+  expect screen[0] == ["Plain {line.speed()} {verdict(line).0}"]
 }
 
 fn check_lane(screen: [List<Text>], line: PlainLine, station: Int, car: Int) {
@@ -134,5 +143,22 @@ test "an overrun is red wherever it's marked, and a pass never is" (seed: u32) {
       if not run.text.is_blank() { expect (run.style.color == :red) == is_overrun }
       if run.text.contains("ends behind") { expect run.style.color == :yellow }
     }
+  }
+}
+
+test "at any speed, the header has the whole verdict in its color, however long the line's name is" (
+  seed: u32,
+  name_size: u8,
+  is_wide: Bool,
+) {
+  var line = PlainLine.new(seed)
+  name = "L{(if is_wide { "線" } else { "x" }).repeat(name_size)}"
+  for cycle in List.filled_by(24, at => at + 1) + [86_400] {
+    line.cycle = cycle
+    var app = App.new(plan.parse(line.json().replace("Plain", name)))
+    var session = ui.Session.new((80, 24))
+    frame = session.render((edit provider) => with ui.View = edit provider { view.show(edit app) })
+    colored = frame.runs()[0].filter(run => run.style.color != :usual)
+    expect colored.map(run => (copy run.text.trim(), run.style.color)) == [verdict(line)]
   }
 }
