@@ -13,6 +13,7 @@ None.
 7. The same plan always gives the same work sheets, whatever moves led to it.
 8. After a reload, I can still open the board that I had made, and keeping it never overwrites a file.
 9. No plan that opens has one worker at two stations.
+10. The header is green exactly if every station passes and none ends behind.
 
 ## Other rules
 - A task that's carried down the line is done first at its new station, and one that's carried up the line is done last. It skips stations that lack its fixed tools. Each step is a change, and Esc puts a task down where it is.
@@ -30,6 +31,7 @@ None.
 - A change is saved into the plan itself, within about half a second, before Ctrl-Z suspends the program, and at exit. Saving lays the JSON out afresh, and makes the file again if it was deleted.
 - A save that fails is shown and tried again. If it still fails at exit, the plan is printed on standard output, and the exit code is 1.
 - `r` writes no copy if it finds the plan unchanged, or can't open it. A copy goes beside the plan's path as it was given, even if that's a link. A folder or a link takes a name as a file does, and copies are never removed.
+- At 80 columns, the header's verdict is whole. A line's name that's too long is cut instead.
 - The chart cuts the models' names to 10 columns, or to as many more as it takes to tell them apart. The selected task's details end in … if they don't fit their row.
 - If a sheet's models don't fit in 76 columns, they're divided among several tables. Tools and prerequisites are in the first.
 - `p` writes the sheets for the board that's shown. It warns if someone else has changed the plan since, or if the plan can't be read.

@@ -10,6 +10,8 @@ Build it with `stet build`. Changes are saved in the plan as you make them, so s
 
 Roof and Floor both overrun when Lux cars come together. Press `n` to see where. To mend that, carry "Sun visors" to Floor and "Seat belts" to Seats. It works at 80 columns by 24 rows, and 160 by 34 shows all of the example.
 
+The header is red if any station overruns. It's yellow if all pass but some end the sequence behind, and might overrun on further cars. Otherwise it's green.
+
 | Key | What it does |
 |-|-|
 | arrows | Select a task |
@@ -70,7 +72,8 @@ Stations are listed in the order of the line, and tasks in the order they're don
 - A station passes exactly if every car is finished within its length, and its count of overruns is the number that aren't. Put another way, it passes exactly if every run of cars has enough time for its work.
 - A station ends behind by what's carried over from the last car. That's above 0 exactly if the last few cars average more than a cycle of work.
 
-**What's shown** (src/lanes.stet, src/chart.stet and src/sheets.stet). These proofs stop at single pieces of text. That each is given the right station and car, and is put in the right place, is only tested.
+**What's shown** (src/view.stet, src/lanes.stet, src/chart.stet and src/sheets.stet). These proofs stop at single pieces of text. That each is given the right station and car, and is put in the right place, is only tested.
+- The header's verdict is green exactly if every station passes and none ends behind, red exactly if one doesn't pass, and otherwise yellow. Its words are only tested.
 - A lane's verdict has ✓ exactly if the station passes, and says "ends behind" exactly if it passes and ends behind.
 - A cell of the chart has the seconds carried over, or a dot for none, and has ! exactly on an overrun.
 - The tasks picked for a sheet are its station's, in order, and their times add up to the station's totals. Its verdict begins with PASSES exactly if the station passes.
@@ -91,7 +94,7 @@ Stations are listed in the order of the line, and tasks in the order they're don
 - That a thousand changes to a line of 900 tasks fit in about 16 MB.
 - That at 80 columns, with names of up to 30 letters, a sheet's times stay under their models, the chart tells the models apart, and a car's explanation has all its numbers.
 - Scrolling, the gauge's bar, a lane's marks and the wording of refusals, by examples.
-- That on the board, the marks of an overrun are red and a pass never is, and that "ends behind" is yellow. Other colors aren't tested.
+- That on the board, the marks of an overrun are red and a pass never is, that "ends behind" is yellow, and that the header shows its whole verdict in its color at 80 columns. Other colors aren't tested.
 - Every line of the sheets for 300 stations, 4,500 tasks and 2,000 cars, against a separate calculation.
 
 ## What's checked at run time

@@ -85,19 +85,28 @@ fn page(name: Str, text: Str) {
 }
 
 fn header(app: App, paces: [Pace]) {
-  failing = paces.count(each => not each.passes())
+  (text, color) = verdict(paces)
   ui.row(() => {
     ui.label(" {app.board.line.name}", style: Style { bold: true }, width: :fill)
     ui.label(" {wording.line_speed(app.board.cycle)}  ")
-    if failing == 0 {
-      ui.label(" ✓ Every station passes ", style: Style { color: :green, reverse: true })
-    } else {
-      ui.label(" ✗ Overruns at {failing} of {paces.size} ", style: Style {
-        color: :red,
-        reverse: true,
-      })
-    }
+    ui.label(" {text} ", style: Style { color, reverse: true })
   })
+}
+
+fn verdict(paces: [Pace]) -> (Text, tui.Color) {
+  claim (result.1 == :green)
+    == (paces.all(each => each.passes()) and not paces.any(each => each.left_over() > 0))
+  claim (result.1 == :red) == paces.any(each => not each.passes())
+  claim result.1 is :green | :yellow | :red
+
+  failing = paces.count(each => not each.passes())
+  if failing > 0 { return ("✗ Overruns at {failing} of {paces.size}", :red) }
+
+  match paces.count(each => each.left_over() > 0) {
+    0 => ("✓ Every station passes", :green)
+    1 => ("✓ All pass, 1 ends behind", :yellow)
+    behind => ("✓ All pass, {behind} end behind", :yellow)
+  }
 }
 
 fn footer(app: App, key_hints: Str) {
