@@ -1,7 +1,7 @@
 // A Session runs the view with no terminal.
 import ./fixtures {
-  down, layout, left, one_model_plan, right, single_spaced, small_board, small_plan, station_with,
-  up,
+  down, example, layout, left, one_model_plan, right, single_spaced, small_board, small_plan,
+  station_with, up,
 }
 import ./plan
 
@@ -193,6 +193,43 @@ test "a long model name doesn't cut off the size of an overrun" {
 test "the chart tells apart models whose names begin alike" {
   expect chart_row(screen_with_models("Silverado WT", "Silverado LTZ", ""), "Model")
     == "Model Silverado WT Silverado L… Silverado L… Silverado L…"
+}
+
+test "d shows all of a task's details" {
+  screen = frame_of(example, "{right}{down}{down}d").text()
+  expect screen.lines()[2..23].map(row => row.trim()).filter(row => row != "") == [
+    "Headliner",
+    "Times: Base 18 s, Mid 18 s, Lux 18 s",
+    "Tools: Roof lift",
+    "Can go to: no other station",
+    "After: Antenna cable (1), Sunroof (2), Curtain airbags (2)",
+    "Before: Sun visors (2), Dome light (2), Windshield (5), Rear window (5)",
+  ]
+}
+
+test "d puts a task down, and Esc or d goes back to the same board and selection" {
+  headliner = "{right}{down}{down}"
+  keys = "{headliner}{each("", " ")}d{up}{down}{down}{right}+{each("\x1b", "d")}."
+  expect frame_of(example, keys).runs() == frame_of(example, "{headliner}.").runs()
+}
+
+test "on a long line, d shows the tools and every station, or that no task is selected" {
+  tools = `["Torque wrench", "Screw gun"]`
+  bracket = station_with("S1", 50).replace(`"Task at S1"`, "\"Bracket\", \"tools\": {tools}")
+  empty = List.filled_by(24, at => "\{\"name\": \"S{at + 2}\", \"length_m\": 7.5}")
+  long_line =
+    one_model_plan([bracket] + empty).replace(`"models"`, "\"hand_tools\": {tools}, \"models\"")
+
+  stations = List.filled_by(24, at => "{at + 2}").join(", ")
+  expect single_spaced(frame_of(long_line, "d").text())
+    .contains("Tools: Torque wrench, Screw gun Can go to: {stations} After: none Before: none")
+  expect frame_of(long_line, "dd{right}d").text().contains("No task is selected.")
+}
+
+test "the key hints and the help list d, and the hints still fit in 80 columns" {
+  hints = copy screen_after("").lines()[23]
+  expect hints.contains("d details") and hints.ends_with("q quit")
+  expect single_spaced(screen_after("?")).contains("d Show all of the task's details.")
 }
 
 test "? explains the keys and the marks" {
