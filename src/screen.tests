@@ -3,7 +3,7 @@ import random
 import extra/term_ui as ui
 import extra/tui
 import ./app { App }
-import ./fixtures { single_spaced }
+import ./fixtures { down, right, single_spaced }
 import ./plain_line { PlainLine, models }
 import ./plan
 import ./view
@@ -89,11 +89,7 @@ fn check_explanation(screen: [List<Text>], line: PlainLine, station: Int, at: In
   expect screen[screen.size - 2] == ["Car {at + 1}, {models[line.sequence[at]]}: {sum}. {outcome}."]
 }
 
-fn check_task_details(screen: [List<Text>], line: PlainLine, station: Int, row: Int) {
-  task = line.stations[station].tasks.get(row) else return
-  times = "{task.name}: Base {task.seconds[0]} s, Mid {task.seconds[1]} s, Lux {task.seconds[2]} s"
-  top = screen.find([times]) else panic("the task's times aren't shown")
-
+fn open_stations(line: PlainLine, station: Int, row: Int) -> Text {
   var open = List<Text>()
   for to, other in line.stations {
     if to == station { continue }
@@ -102,7 +98,15 @@ fn check_task_details(screen: [List<Text>], line: PlainLine, station: Int, row: 
     }
   }
 
-  places = if open.is_empty() { "no other station" } else { open.join(", ") }
+  if open.is_empty() { "no other station" } else { open.join(", ") }
+}
+
+fn check_task_details(screen: [List<Text>], line: PlainLine, station: Int, row: Int) {
+  task = line.stations[station].tasks.get(row) else return
+  times = "{task.name}: Base {task.seconds[0]} s, Mid {task.seconds[1]} s, Lux {task.seconds[2]} s"
+  top = screen.find([times]) else panic("the task's times aren't shown")
+
+  places = open_stations(line, station, row)
   expect screen[top + 1] == ["Can go to: {places}{field("Tools", task.tools.join(", "))}"]
 
   after = field("‹ After", line.list(other => task.after.has(other.name)))
@@ -161,4 +165,56 @@ test "at any speed, the header has the whole verdict in its color, however long 
     colored = frame.runs()[0].filter(run => run.style.color != :usual)
     expect colored.map(run => (copy run.text.trim(), run.style.color)) == [verdict(line)]
   }
+}
+
+fn without_spaces(text: Str) -> Text { text.words().list().join("") }
+
+// Types the keys, and returns each row of the page that they open, scrolling to its end.
+fn read_page(edit app: App, keys: Str, size: (Int, Int)) -> Text {
+  var session = ui.Session.new(size), page = "", previous = List<Text>()
+  session.send_keys(keys, uses_alt: false)
+  loop {
+    screen =
+      session.render((edit provider) => with ui.View = edit provider { view.show(edit app) }).text()
+    rows = screen.lines()[2..size.1 - 1].map(row => copy row.trim_suffix("│").trim_suffix("┃"))
+    if rows == previous { return page }
+
+    page += if previous.is_empty() { rows.join("") } else { rows[rows.size - 1] }
+    previous = rows
+    session.send_keys(down, uses_alt: false)
+  }
+}
+
+test "d cuts nothing from a task's details, however long the names or small the screen" (
+  seed: u32,
+) {
+  line = PlainLine.new(seed)
+  var rng = random.new(seed +% 1)
+  station = rng.below(line.stations.size)
+  row = rng.below(max(line.stations[station].tasks.size, 1))
+
+  // Each task's name gets a prefix, which is many words, one long word or partly wide letters.
+  joint = [" ", "x", "線"][rng.below(3)]
+  prefix = List.filled_by(rng.below(80), number => "{number}{joint}").join("")
+  var app = App.new(plan.parse(line.json().replace("T", "{prefix}T")))
+  keys = "{right.repeat(station)}{down.repeat(row)}d"
+  page = without_spaces(read_page(edit app, keys, (30 + rng.below(70), 6 + rng.below(19))))
+
+  task = line.stations[station].tasks.get(row) else {
+    expect page == without_spaces("No task is selected.")
+    return
+  }
+
+  var expected = prefix + task.name
+  for (title, value) in [
+    ("Times", "Base {task.seconds[0]} s, Mid {task.seconds[1]} s, Lux {task.seconds[2]} s"),
+    ("Tools", task.tools.join(", ")),
+    ("Can go to", open_stations(line, station, row)),
+    ("After", line.list(other => task.after.has(other.name))),
+    ("Before", line.list(other => other.after.has(task.name))),
+  ] {
+    expected += "{title}: {if value.is_empty() { "none" } else { value.replace("T", "{prefix}T") }}"
+  }
+
+  expect page == without_spaces(expected)
 }
