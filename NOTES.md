@@ -32,7 +32,8 @@ None.
 - A save that fails is shown and tried again. If it still fails at exit, the plan is printed on standard output, and the exit code is 1.
 - `r` writes no copy if it finds the plan unchanged, or can't open it. A copy goes beside the plan's path as it was given, even if that's a link. A folder or a link takes a name as a file does, and copies are never removed.
 - At 80 columns, the header's verdict is whole. A line's name that's too long is cut instead.
-- The chart cuts the models' names to 10 columns, or to as many more as it takes to tell them apart. The selected task's details end in … if they don't fit their row.
+- The chart cuts the models' names to 10 columns, or to as many more as it takes to tell them apart. On the board, the selected task's details end in … if they don't fit their row.
+- The page that `d` opens wraps and scrolls, and cuts nothing. In an empty lane, it says that no task is selected. Like the other pages, it puts down a held task. Esc or `d` goes back, with the same selection.
 - If a sheet's models don't fit in 76 columns, they're divided among several tables. Tools and prerequisites are in the first.
 - `p` writes the sheets for the board that's shown. It warns if someone else has changed the plan since, or if the plan can't be read.
 - `p` replaces the last file of work sheets, but never the plan, and never takes the name of a plan that was deleted. A station that doesn't pass still gets a sheet, which says so.

@@ -19,6 +19,7 @@ The header is red if any station overruns. It's yellow if all pass but some end 
 | `,` `.` `n` | Select the previous car, the next car, or the next overrun |
 | `+` `-` | Speed the line up or slow it down, by a second a car |
 | `u` | Undo |
+| `d` | Show all of the task's details: its times, its tools, where it can go, and what it comes after and before |
 | `w` | Show the station's work sheet |
 | `p` | Write all the sheets to work-sheets.txt, or to the file given with `--sheets FILE` |
 | `r` | Reload the plan, after it has been edited elsewhere |
@@ -93,6 +94,7 @@ Stations are listed in the order of the line, and tasks in the order they're don
 - That `r`'s copy opens as the board that was shown, and takes the lowest free name, and that it survives a power cut and several boards reloading at once.
 - That a thousand changes to a line of 900 tasks fit in about 16 MB.
 - That at 80 columns, with names of up to 30 letters, a sheet's times stay under their models, the chart tells the models apart, and a car's explanation has all its numbers.
+- That `d` shows every letter of a task's details, with names of up to 230 letters and on screens as small as 30 by 6.
 - Scrolling, the gauge's bar, a lane's marks and the wording of refusals, by examples.
 - That on the board, the marks of an overrun are red and a pass never is, that "ends behind" is yellow, and that the header shows its whole verdict in its color at 80 columns. Other colors aren't tested.
 - Every line of the sheets for 300 stations, 4,500 tasks and 2,000 cars, against a separate calculation.

@@ -7,7 +7,7 @@ pub type Direction = left | right | up | down
 // 1 is down the line, and -1 is up it.
 type Step = Int where it == 1 or it == -1
 
-pub type Screen = board | sheet | help
+pub type Screen = board | details | sheet | help
 
 pub type Action =
   // Moves the selection, and the task too if it's being held.

@@ -6,8 +6,8 @@ pub const text = """
     n              Go to the next overrun.
     + -            Speed the line up or slow it down, by a second a car.
     u              Undo. Changes are saved in the plan as you make them.
-    w              Show the station's work sheet.
-    p              Write every station's work sheet to a file, to print.
+    d              Show all of the task's details.
+    w p            Show the station's work sheet, or write them all to a file.
     r              Reload the plan, after it has been edited elsewhere.
     q              Quit.
 

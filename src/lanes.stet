@@ -2,10 +2,9 @@
 import extra/term_ui as ui
 import extra/tui { Style }
 import ./app { App }
-import ./board { Board }
+import ./details
 import ./pace { Pace }
 import ./scrolling
-import ./wording
 
 const min_lane_width = 26
 const faint = Style { dim: true }
@@ -115,18 +114,10 @@ fn task_row(app: App, at: Size, selected: Size?) {
 fn task_details(app: App) {
   ui.column(height: :fixed(3), () => {
     at = app.selected() else return
-    board = app.board
-    task = board.tasks[at]
-    times = List.filled_by(
-      task.seconds.size,
-      model => "{board.line.models[model]} {task.seconds[model]} s",
-    )
-    fields([(task.name[..], times.join(", "))])
-    fields([("Can go to", open_stations(board, at)), ("Tools", task.tools.join(", "))])
-    fields([
-      ("‹ After", wording.with_stations(board.tasks.filter(other => task.needs(other)))),
-      ("› Before", wording.with_stations(board.tasks.filter(other => other.needs(task)))),
-    ])
+    task = details.of_task(app.board, at)
+    fields([(task.name[..], task.times)])
+    fields([("Can go to", task.open_stations), ("Tools", task.tools)])
+    fields([("‹ After", task.after), ("› Before", task.before)])
   })
 }
 
@@ -140,13 +131,4 @@ fn fields(pairs: [(Str, Text)]) {
   }
 
   ui.styled_text(runs, wraps: false)
-}
-
-fn open_stations(board: Board, at: Size) -> Text {
-  var numbers = List<Text>()
-  for to in 0..board.line.stations.size {
-    if to != board.tasks[at].station and board.can_move(at, to) { numbers.push("{to + 1}") }
-  }
-
-  if numbers.is_empty() { "no other station" } else { numbers.join(", ") }
 }

@@ -128,7 +128,7 @@ test "a change is saved within a second, on any screen and whatever key comes ne
     key = u8(each(0..128))
     if key == 'u' { return }  // That takes the change back.
 
-    app.type_text("{hinge_to_trim}{each("", "w", "?")}")
+    app.type_text("{hinge_to_trim}{each("", "d", "w", "?")}")
     app.type_bytes([key])
     wait(1s)
     expect layout(saved_board()) == balanced

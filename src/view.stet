@@ -3,6 +3,7 @@ import extra/term_ui as ui
 import extra/tui { Style }
 import ./app { Action, App }
 import ./chart
+import ./details
 import ./help
 import ./lanes
 import ./pace { Pace }
@@ -21,8 +22,14 @@ const board_keys: List<(tui.Key, Action)> = [
   (:char('+'), :speed_up),
   (:char('-'), :slow_down),
   (:char('u'), :undo),
+  (:char('d'), :open(:details)),
   (:char('w'), :open(:sheet)),
   (:char('?'), :open(:help)),
+]
+
+const details_keys: List<(tui.Key, Action)> = [
+  (:escape, :open(:board)),
+  (:char('d'), :open(:board)),
 ]
 
 const sheet_keys: List<(tui.Key, Action)> = [
@@ -40,14 +47,25 @@ pub fn show(edit app: App) {
   header(app, paces)
   match app.screen {
     :board => board_screen(edit app, paces)
+    :details => {
+      text = app.selected().map(at => details.of_task(app.board, at).page())
+      page("details", text else "No task is selected.")
+      footer(app, [("↑↓", "scroll"), ("Esc", "back")])
+      handle_keys(edit app, details_keys)
+    }
     :sheet => {
       page("sheet {app.station}", sheets.one_station(app.board, app.station))
-      footer(app, "←→ other station  ↑↓ scroll  p write all sheets  Esc back")
+      footer(app, [
+        ("←→", "other station"),
+        ("↑↓", "scroll"),
+        ("p", "write all sheets"),
+        ("Esc", "back"),
+      ])
       handle_keys(edit app, sheet_keys)
     }
     :help => {
       page("help", help.text)
-      footer(app, "↑↓ scroll  Esc back")
+      footer(app, [("↑↓", "scroll"), ("Esc", "back")])
       handle_keys(edit app, help_keys)
     }
   }
@@ -61,14 +79,21 @@ fn board_screen(edit app: App, paces: [Pace]) {
     chart.show(app, paces, station_rows: max(rows / 3 - 1, 1))
   })
 
-  footer(
-    app,
-    if app.is_holding {
-      "←→ other station  ↑↓ earlier or later  Space put down"
-    } else {
-      "Space pick up  , . car  n overrun  + - speed  u undo  w sheet  ? help  q quit"
-    },
-  )
+  if app.is_holding {
+    footer(app, [("←→", "other station"), ("↑↓", "earlier or later"), ("Space", "put down")])
+  } else {
+    footer(app, [
+      ("Space", "pick up"),
+      (",.", "car"),
+      ("n", "overrun"),
+      ("+-", "speed"),
+      ("u", "undo"),
+      ("d", "details"),
+      ("w", "sheet"),
+      ("?", "help"),
+      ("q", "quit"),
+    ])
+  }
 
   handle_keys(edit app, board_keys)
   if ui.is_pressed(:char(' ')) or ui.is_pressed(:enter) {
@@ -109,7 +134,7 @@ fn verdict(paces: [Pace]) -> (Text, tui.Color) {
   }
 }
 
-fn footer(app: App, key_hints: Str) {
+fn footer(app: App, hints: [(Str, Str)]) {
   if app.save_problem is some(problem) {
     ui.text(" Not saved: {problem}", style: Style { color: :red, reverse: true })
   }
@@ -118,8 +143,23 @@ fn footer(app: App, key_hints: Str) {
     some(:refusal(text)) => ui.text(" {text}", style: Style { color: :red, bold: true })
     some(:warning(text)) => ui.text(" {text}", style: Style { color: :yellow, bold: true })
     some(:info(text)) => ui.text(" {text}", style: Style { color: :green })
-    none => ui.label(" {key_hints}", style: Style { dim: true })
+    none => key_hints(hints)
   }
+}
+
+// The hints close up if they're short of room, so the keys are bold to keep them apart.
+fn key_hints(hints: [(Str, Str)]) {
+  ui.with_size(height: :fixed(1), (columns, _) => {
+    width = hints.sum(((key, effect)) => tui.display_width(" {key} {effect} "))
+    gap = if width <= columns { " " } else { "" }
+    var runs = List<tui.Run>()
+    for (key, effect) in hints {
+      runs.push(tui.Run { text: " {key}", style: Style { bold: true } })
+      runs.push(tui.Run { text: " {effect}{gap}", style: Style { dim: true } })
+    }
+
+    ui.styled_text(runs, wraps: false)
+  })
 }
 
 fn handle_keys(edit app: App, keys: [(tui.Key, Action)]) {

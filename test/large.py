@@ -136,8 +136,8 @@ before = make_plan()
 with open("plan.json", "w") as file:
     json.dump(before, file)
 
-# Carry the second task three stations down the line, speed the line up, write the sheets and quit.
-type_keys(DOWN + b" " + RIGHT * 3 + b" +npq")
+# Carry the second task three stations down the line, see its details, speed up, write the sheets and quit.
+type_keys(DOWN + b" " + RIGHT * 3 + b" dd+npq")
 
 with open("plan.json") as file:
     after = json.load(file)
