@@ -1,7 +1,7 @@
 # Notes
 
 ## Open questions
-None.
+- **Should quitting keep a copy too?** Only `r` does. If an editor saves over moves that were already saved, and she quits with no reload or further change, those moves are gone without a warning.
 
 ## Rules that must always hold
 1. A task never comes before its prerequisites, whether at an earlier station or earlier at the same one.

@@ -82,9 +82,9 @@ Stations are listed in the order of the line, and tasks in the order they're don
 
 **Plans and files** (src/plan.stet, src/plan_file.stet and src/main.stet). These proofs stop at the JSON library and the calls that write a file.
 - A board that's opened has its plan's speed, sequence, stations, tasks and times, and the plan that's made from a board has the board's.
-- No plan that opens has one worker at two stations.
+- No plan that opens has one worker at two stations, and that check refuses no other plan.
 - A save writes the board's plan, and refuses a file that holds anything but what this program remembers reading or writing there. A board whose save failed isn't taken as saved.
-- `r` replaces a board that differs from the one it remembers loading only after writing that board's plan, by a call that refuses a name that's taken. A reload that fails leaves the board as it was. The copy's name is only tested.
+- `r` replaces a board that differs from the one it remembers loading only after writing that board's plan, by a call that refuses a name that's taken. A reload that fails leaves the board as it was. The copy's name, and which board is remembered on opening, are only tested.
 - Only saving, `r`'s copy and `p` change any file, and `p` writes only after checking that its file isn't the plan. That check is only tested.
 
 ## What's only tested
@@ -103,3 +103,5 @@ Stations are listed in the order of the line, and tasks in the order they're don
 - A plan's names, ranges and rules are checked when it's opened.
 - The proofs cover calls that return, and don't rule out a crash. Arithmetic and indexes that aren't proved safe are checked as they run.
 - Each save checks the file for someone else's change. Open boards take turns, but an editor doesn't, so an edit that's saved in the instant before the new plan takes its place would be lost.
+- On a disk that has no hard links and can't rename without replacing, as some shared folders can't, `r` looks for a free name and then takes it. A file that another program gave that very name in between would be replaced.
+- The runtime doesn't limit which files the program may write, since `r`'s copy may go in any folder.
