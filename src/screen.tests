@@ -176,7 +176,7 @@ fn read_page(edit app: App, keys: Str, size: (Int, Int)) -> Text {
   loop {
     screen =
       session.render((edit provider) => with ui.View = edit provider { view.show(edit app) }).text()
-    rows = screen.lines()[2..size.1 - 1].map(row => copy row.trim_suffix("│").trim_suffix("┃"))
+    rows = screen.lines()[2..size.1 - 1].map(row => copy row.trim_suffix("┃").trim())
     if rows == previous { return page }
 
     page += if previous.is_empty() { rows.join("") } else { rows[rows.size - 1] }
