@@ -1,7 +1,7 @@
 # Notes
 
 ## Open questions
-- **Should quitting keep a copy too?** Only `r` does. If an editor saves over moves that were already saved, and she quits with no reload or further change, those moves are gone without a warning.
+- **On a slow computer, which gives way: the ten seconds, or the same proposal for the same board?** A search stops after a fixed amount of work, and not by the clock. So the proposal is always the same, but a much slower computer takes longer.
 
 ## Rules that must always hold
 1. A task never comes before its prerequisites, whether at an earlier station or earlier at the same one.
@@ -14,6 +14,11 @@
 8. After a reload, I can still open the board that I had made, and keeping it never overwrites a file.
 9. No plan that opens has one worker at two stations.
 10. The header is green exactly if every station passes and none ends behind.
+11. Accepting a proposal gives exactly the board that it described, where every station passes and no rule is broken. Until then, nothing changes.
+12. It says that no balance exists only if none does.
+13. A pinned task never changes station.
+14. The same board always gets the same proposal.
+15. The program changes no file but the plan, the work sheets and the reload's copies.
 
 ## Other rules
 - A task that's carried down the line is done first at its new station, and one that's carried up the line is done last. It skips stations that lack its fixed tools. Each step is a change, and Esc puts a task down where it is.
@@ -30,10 +35,15 @@
 - Tasks, stations and the sequence are edited in the plan's file, and not on the board.
 - A change is saved into the plan itself, within about half a second, before Ctrl-Z suspends the program, and at exit. Saving lays the JSON out afresh, and makes the file again if it was deleted.
 - A save that fails is shown and tried again. If it still fails at exit, the plan is printed on standard output, and the exit code is 1.
-- `r` writes no copy if it finds the plan unchanged, or can't open it. A copy goes beside the plan's path as it was given, even if that's a link. A folder or a link takes a name as a file does, and copies are never removed.
+- `r` writes no copy if it finds the plan unchanged, or can't open it. A copy goes in the folder where the program was started, and is named after the plan's file as it was given, even if that's a link. A folder or a link takes a name as a file does, and copies are never removed.
 - At 80 columns, the header's verdict is whole. A line's name that's too long is cut instead.
 - The chart cuts the models' names to 10 columns, or to as many more as it takes to tell them apart. On the board, the selected task's details end in … if they don't fit their row.
 - The page that `d` opens wraps and scrolls, and cuts nothing. In an empty lane, it says that no task is selected. Like the other pages, it puts down a held task. Esc or `d` goes back, with the same selection.
 - If a sheet's models don't fit in 76 columns, they're divided among several tables. Tools and prerequisites are in the first.
 - `p` writes the sheets for the board that's shown. It warns if someone else has changed the plan since, or if the plan can't be read.
 - `p` replaces the last file of work sheets, but never the plan, and never takes the name of a plan that was deleted. A station that doesn't pass still gets a sheet, which says so.
+- `k` leaves a held task held, and does nothing in an empty lane. A task that isn't pinned is saved with no `pinned` field, and `"pinned": false` opens too.
+- If every balance has a station that ends behind, `b` goes by the fewest moves alone, and not by how many end behind.
+- While it's searching, Esc or a reload that replaces the board ends the search. `p` and `q` work, saves go on, and other keys are ignored, so Enter can't accept what she hasn't seen.
+- An answer with nothing to accept is a notice on the board, and not a page. That includes `f` on a board that's already what it would propose, and on a line with no balance at any cycle up to 86,400 s.
+- Hints that don't fit are left out, from the right, except for the last two.
