@@ -25,7 +25,7 @@ The header is red if any station overruns. It's yellow if all pass but some end 
 | `r` | Reload the plan, after it has been edited elsewhere |
 | `?` `q` | Explain the marks on the screen, or quit |
 
-A reload can't be undone. So if the board differs from the one that was opened or last reloaded, `r` first keeps it, with any unsaved changes, as a plan of its own. For plan.json that's plan.json.before-reload-1, or the lowest number whose name is free, and the notice names it. If the copy can't be written, `r` says why, and the board and its undo history stay.
+A reload can't be undone. So if the board differs from the one that was opened or last reloaded, `r` first keeps it, with any unsaved changes, as a plan of its own, in the folder where the program was started. For plans/plan.json that's plan.json.before-reload-1, or the lowest number whose name is free, and the notice names it. If the copy can't be written, `r` says why, and the board and its undo history stay. Quitting keeps no copy, so moves that an editor has saved over are gone if you quit without pressing `r`.
 
 To send the sheets to standard output, one to a page, without opening the board:
 
@@ -104,4 +104,4 @@ Stations are listed in the order of the line, and tasks in the order they're don
 - The proofs cover calls that return, and don't rule out a crash. Arithmetic and indexes that aren't proved safe are checked as they run.
 - Each save checks the file for someone else's change. Open boards take turns, but an editor doesn't, so an edit that's saved in the instant before the new plan takes its place would be lost.
 - On a disk that has no hard links and can't rename without replacing, as some shared folders can't, `r` looks for a free name and then takes it. A file that another program gave that very name in between would be replaced.
-- The runtime doesn't limit which files the program may write, since `r`'s copy may go in any folder.
+- The runtime lets the program write only the plan, the work sheets, and files named `*.before-reload-*` in the folder where it was started (package.stet).

@@ -2,6 +2,4 @@ stet 55 sha384:26ddffcae810c9e652173bd82c143449b901fbec22662ef3d37be99e9c436ea6b
 
 // All that this program may access. If its code needs more, stet check says what to add.
 limits src/main.stet
-  // A reload writes a copy beside the plan, which may be in any folder, and a limit can't name an
-  // argument's folder. The claims in src/main.stet and src/plan_file.stet say what writes files.
-  may edit anything
+  may edit $1, $--sheets, work-sheets.txt, *.before-reload-*

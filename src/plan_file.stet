@@ -48,7 +48,7 @@ pub fn PlanFile.reload(edit self, shown: Board) -> Reload {
   :reloaded(copy_path)
 }
 
-// Writes the board beside the plan, under the first name that's free.
+// Writes the board in the working folder, under the first name that's free.
 fn keep_copy(plan_path: Path, board: Board) -> Path {
   // `save_new` refuses a name that's taken, even by a file that appears while it's writing.
   claim never uses files except [io.save_new]
@@ -59,10 +59,11 @@ fn keep_copy(plan_path: Path, board: Board) -> Path {
   }
 
   text = plan.format(board)
+  name = plan_path.name() else panic("the plan was read, so its path ends in a file's name")
   var number = 0
   loop {
     number += 1
-    path: Path = "{plan_path}.before-reload-{number}"
+    path: Path = "./{name}.before-reload-{number}"
     io.save_new(path, text) catch e {
       if e.reason is :exists { continue }
       fail Problem { message: "can't keep a copy of your board: {e}" }

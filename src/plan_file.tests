@@ -110,20 +110,21 @@ fn PlanFile.reload_at(edit self, cycle: Cycle) -> Path {
   path
 }
 
-test "a copy goes beside the path as it was given, and a folder or a link takes a name" {
-  io.make_folders("line/link.before-reload-1")
+test "a copy goes in the working folder, where a folder or a link takes a name" {
+  io.make_folders("line")
+  io.make_folders("link.before-reload-1")
   io.save("other.json", "someone's file")
   for (target, link) in [
     ("../plan.json", "line/link"),
-    ("../other.json", "line/link.before-reload-2"),
-    ("missing.json", "line/link.before-reload-3"),
+    ("other.json", "link.before-reload-2"),
+    ("missing.json", "link.before-reload-3"),
   ] {
     file_details.make_symlink(system.any_path(target), system.any_path(link))
   }
 
   var file = edited_plan("line/link")
-  expect file.reload_at(50).display() == "line/link.before-reload-4"
-  expect io.read_text("other.json") == "someone's file" and not io.exists("line/missing.json")
+  expect file.reload_at(50).display() == "./link.before-reload-4"
+  expect io.read_text("other.json") == "someone's file" and not io.exists("missing.json")
 }
 
 test "three boards that reload at once each get a copy of their own" {

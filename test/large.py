@@ -153,11 +153,20 @@ assert subprocess.check_output([os.environ["PROGRAM"], "plan.json", "--print"], 
 # Reload a plan that's outside the working folder, where links have taken two names for its copy.
 os.mkdir("elsewhere")
 os.chdir("elsewhere")
-os.symlink(os.devnull, "../plan.json.before-reload-1")
-os.symlink("../missing", "../plan.json.before-reload-2")
+os.symlink(os.devnull, "plan.json.before-reload-1")
+os.symlink("../missing", "plan.json.before-reload-2")
 with open("edited.json", "w") as file:
     json.dump(before, file)
 type_keys(b"+rq", "../plan.json", once_open=lambda: os.replace("edited.json", "../plan.json"))
 
-with open("../plan.json") as plan, open("../plan.json.before-reload-3") as kept:
+with open("../plan.json") as plan, open("plan.json.before-reload-3") as kept:
     assert json.load(plan) == before and json.load(kept) == {**after, "cycle_seconds": 58}
+assert not any("before-reload" in name for name in os.listdir(".."))
+
+# The limits in package.stet have to allow the copy, whatever the plan is called.
+for name in [".plan", "-línea *2", os.fsdecode(b"\xff.json"), "plan.json.before-reload-9"]:
+    for path, contents in [(f"../{name}", after), ("edited.json", before)]:
+        with open(path, "w") as file:
+            json.dump({**contents, "stations": contents["stations"][:1]}, file)
+    type_keys(b"+rq", f"../{name}", once_open=lambda: os.replace("edited.json", f"../{name}"))
+    assert os.path.isfile(f"{name}.before-reload-1"), ascii(name)
