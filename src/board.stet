@@ -35,6 +35,7 @@ pub data TaskDetails {
   seconds: List<Seconds>,
   prerequisites: List<Name>,
   tools: List<Name>,
+  is_pinned: Bool = false,
 }
 
 // Copies of a board share its tasks and its line, so that a long undo history takes little memory.
@@ -59,6 +60,16 @@ pub type Board { pub readonly line: Frozen<Line>, pub readonly tasks: List<Task>
       total_work(@tasks, model) == total_work(old @tasks, model)
     }
   }
+  // A pinned task never changes station.
+  claim every method { keeps_pinned_stations(old @tasks, @tasks) }
+
+pub spec fn keeps_pinned_stations(before: [Task], after: [Task]) -> Bool {
+  every task in before {
+    if task.is_pinned {
+      any other in after { other.name == task.name and other.station == task.station }
+    }
+  }
+}
 
 pub spec fn total_work(tasks: [Task], model: Int) -> Int {
   tasks.sum(task => task.seconds.get(model) else 0)
@@ -105,12 +116,14 @@ pub type BrokenRule =
   | unknown_prerequisite(task: Name, prerequisite: Name)
   | out_of_order(task: Name, prerequisite: Name)
   | missing_tool(task: Name, tool: Name, station: Name)
+  | pinned(task: Name, station: Name)
 
 pub fn BrokenRule.message(self) -> Text {
   match self {
     :unknown_prerequisite(task, name) => "\"{task}\" comes after \"{name}\", which isn't a task"
     :out_of_order(task, prerequisite) => "\"{task}\" has to come after \"{prerequisite}\""
     :missing_tool(task, tool, station) => "\"{task}\" needs \"{tool}\", which \"{station}\" lacks"
+    :pinned(task, station) => "\"{task}\" is pinned to \"{station}\""
   }
 }
 
@@ -190,6 +203,10 @@ fn Board.check_move(self, at: Size, to: Size) {
   claim succeeds == may_move(self, at, to)
 
   task = @tasks[at]
+  if task.is_pinned and to != task.station {
+    fail BrokenRule.pinned(task.name, @line.stations[task.station].name)
+  }
+
   @line.check_tools(task, to)
   for other in @tasks {
     if task.needs(other) and other.station > to {
@@ -211,6 +228,7 @@ pub fn Board.can_move(self, at: Size, to: Size) -> Bool {
 
 pub spec fn may_move(board: Board, at: Int, to: Int) -> Bool {
   0 <= at < board.tasks.size
+    and (if board.tasks[at].is_pinned { to == board.tasks[at].station })
     and has_tools(board.line, board.tasks[at], to)
     and every other in board.tasks {
       (if board.tasks[at].prerequisites.has(other.name) { other.station <= to })
@@ -275,8 +293,22 @@ pub fn Board.swap_tasks(edit self, first: Size, second: Size) {
   @tasks.swap(first, second)
 }
 
-// `may_move` is no stricter than the rules. If a task can be put anywhere at a station without
-// breaking one, then it may move there.
+pub fn Board.toggle_pin(edit self, at: Size) {
+  require at < @tasks.size
+  claim is_pin_toggled(old @tasks, at, @tasks)
+
+  @tasks[at].edit_value(task => task.is_pinned = not task.is_pinned)
+}
+
+pub spec fn is_pin_toggled(before: [Task], at: Size, after: [Task]) -> Bool {
+  at < before.size
+    and after.size == before.size
+    and after[at].value == TaskDetails { ..before[at].value, is_pinned: not before[at].is_pinned }
+    and after.without(at) == before.without(at)
+}
+
+// `may_move` is no stricter than the rules. If a task that isn't pinned can be put anywhere at a
+// station without breaking one, then it may move there.
 pub proof fn only_the_rules_stop_a_move(
   board: Board,
   at: Size,
@@ -285,7 +317,7 @@ pub proof fn only_the_rules_stop_a_move(
   new_at: Size,
 ) {
   require moved.line == board.line, is_moved(board.tasks, at, to, moved.tasks, new_at)
-  claim may_move(board, at, to)
+  claim board.tasks[at].is_pinned or may_move(board, at, to)
 }
 
 // A plan holds the line, its speed and each station's tasks. A board has nothing else that could

@@ -36,6 +36,16 @@ test "tasks at a station can be swapped, unless the second needs the first" {
   expect layout(board) == "Harness Hinge Speaker | Window | Panel Badge"
 }
 
+test "a pinned task can't change station until it's unpinned, but its turn can change" {
+  var board = small_board()
+  board.toggle_pin(board.position("Speaker"))
+  expect board.send("Speaker", 1) fails BrokenRule.pinned("Speaker", "Wiring")
+  board.swap_tasks(1, 2)
+  board.toggle_pin(board.position("Speaker"))
+  board.send("Speaker", 1)
+  expect layout(board) == "Harness Hinge | Speaker Window | Panel Badge"
+}
+
 type SomeTask = Int where 0 <= it < 6
 type SomeStation = Int where 0 <= it < 3
 type Step = move(SomeTask, SomeStation) | delay(SomeTask)

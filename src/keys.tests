@@ -57,7 +57,7 @@ fn PlainApp.carry(edit self, step: Int) {
   while 0 <= to < @now.line.stations.size {
     row = if step > 0 { 0 } else { @now.line.stations[to].tasks.size }
     moved = @now.line.moved((@now.station, @now.row), (to, row))
-    if moved.keeps_rules() { return @change(moved, to, row) }
+    if moved.keeps_rules() and moved.keeps_pins() { return @change(moved, to, row) }
     to += step
   }
 }

@@ -3,7 +3,14 @@ import random
 
 pub const models: List<Text> = ["Base", "Mid", "Lux"]
 
-pub data PlainTask { name: Text, seconds: List<Int>, after: List<Text>, tools: List<Text> }
+pub data PlainTask {
+  name: Text,
+  seconds: List<Int>,
+  after: List<Text>,
+  tools: List<Text>,
+  pinned_to: Int? = none,
+}
+
 pub data PlainStation { length_cm: Int, fixed_tools: List<Text>, tasks: List<PlainTask> }
 
 pub data PlainLine {
@@ -28,6 +35,7 @@ pub fn PlainLine.new(seed: u32) -> PlainLine {
         seconds: [rng.below(3), rng.below(5), rng.below(9)],
         after: a_few_of(done, edit rng),
         tools: a_few_of(fixed_tools + ["Driver"], edit rng),
+        pinned_to: if rng.below(8) == 0 { stations.size } else { none },
       }
 
       done.push(task.name)
@@ -63,6 +71,7 @@ fn PlainTask.json(self) -> Text {
     ("seconds", json_object([2, 0, 1].map(model => (models[model], "{@seconds[model]}")))),
     ("after", json_list(@after)),
     ("tools", json_list(@tools)),
+    ("pinned", "{@pinned_to is not none}"),
   ])
 }
 
@@ -140,6 +149,14 @@ pub fn PlainLine.keeps_rules(self) -> Bool {
 
       done.push(task.name)
     }
+  }
+
+  true
+}
+
+pub fn PlainLine.keeps_pins(self) -> Bool {
+  for at, station in @stations {
+    if station.tasks.any(task => task.pinned_to is some(pin) and pin != at) { return false }
   }
 
   true

@@ -32,6 +32,8 @@ data PlanTask {
   seconds: Map<Text, Seconds>,
   after: List<Name> = [],
   tools: List<Name> = [],
+  // This is optional so that a save leaves it out, unless it's true.
+  pinned: Bool? = none,
 }
 
 Plan is Json { is_saved = true }
@@ -91,6 +93,7 @@ spec fn describes_task(written: PlanTask, task: Task, models: [Name]) -> Bool {
   written.name == task.name
     and written.after == task.prerequisites
     and written.tools == task.tools
+    and (written.pinned == true) == task.is_pinned
     and task.seconds.size == models.size
     and every at, model in models { written.seconds.get(model) == task.seconds[at] }
 }
@@ -226,6 +229,7 @@ fn to_task(task: PlanTask, station: Size, models: [Name]) -> Task {
     seconds,
     prerequisites: task.after,
     tools: task.tools,
+    is_pinned: task.pinned == true,
   })
 }
 
@@ -275,5 +279,6 @@ fn from_task(task: Task, models: [Name]) -> PlanTask {
 
   var seconds = Map<Text, Seconds>()
   for at, model in models { seconds[model] = task.seconds[at] }
-  PlanTask { name: task.name, seconds, after: task.prerequisites, tools: task.tools }
+  pinned = if task.is_pinned { true } else { none }
+  PlanTask { name: task.name, seconds, after: task.prerequisites, tools: task.tools, pinned }
 }

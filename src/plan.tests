@@ -47,6 +47,15 @@ test "a task's times follow the order of the models" {
   }
 }
 
+test "a pin is read and saved, and a task without one has no such field" {
+  pinned = parse(small_plan.replace(`"Hinge",`, `"Hinge", "pinned": true,`))
+  expect pinned.tasks.filter(task => task.is_pinned).map(task => task.name) == ["Hinge"]
+  expect format(pinned).contains(`"pinned": true`) and format(pinned).count("pinned") == 1
+  expect parse(format(pinned)) == pinned
+  expect parse(small_plan.replace(`"Hinge",`, `"Hinge", "pinned": false,`)) == parse(small_plan)
+  expect mistake(`"Hinge",`, `"Hinge", "pinned": "yes",`).contains("line 13")
+}
+
 test "a mistake in a task is named" {
   expect mistake("Badge", "Panel") == `two tasks are named "Panel"`
   expect mistake(`"Lux": 40, `, "") == `"Speaker" has no time for "Lux"`

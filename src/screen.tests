@@ -94,7 +94,8 @@ fn open_stations(line: PlainLine, station: Int, row: Int) -> Text {
   for to, other in line.stations {
     if to == station { continue }
     for turn in 0..=other.tasks.size {
-      if line.moved((station, row), (to, turn)).keeps_rules() { open.push_unique("{to + 1}") }
+      moved = line.moved((station, row), (to, turn))
+      if moved.keeps_rules() and moved.keeps_pins() { open.push_unique("{to + 1}") }
     }
   }
 
