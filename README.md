@@ -16,6 +16,7 @@ The header is red if any station overruns. It's yellow if all pass but some end 
 |-|-|
 | arrows | Select a task |
 | Space or Enter | Pick it up, or put it down. While it's held, ← → move it to another station, and ↑ ↓ change its turn |
+| `k` | Pin it to its station, or unpin it. A pinned task is marked ◆, and only its turn can change |
 | `,` `.` `n` | Select the previous car, the next car, or the next overrun |
 | `+` `-` | Speed the line up or slow it down, by a second a car |
 | `u` | Undo |
@@ -51,7 +52,7 @@ To send the sheets to standard output, one to a page, without opening the board:
 ```
 A car comes every `cycle_seconds`, and `car_spacing_m` is from nose to nose. So a car stays in Wiring for 60 × 7.5 / 6 = 75 s, which is Ana's *space*. The first Lux takes her 70 s, so she starts the second 10 s late, and overruns by 5 s.
 
-Stations are listed in the order of the line, and tasks in the order they're done. `after` names a task's prerequisites. A hand tool goes with its task, and a fixed tool stays at each station that lists it. A station needn't have a `worker`, but no two may have the same one, so two people need different names.
+Stations are listed in the order of the line, and tasks in the order they're done. `after` names a task's prerequisites. A hand tool goes with its task, and a fixed tool stays at each station that lists it. A task with `"pinned": true` stays at its station. A station needn't have a `worker`, but no two may have the same one, so two people need different names.
 
 ## What's proved
 **Placing tasks** (src/board.stet), on every board and after every move:

@@ -1,5 +1,7 @@
 // The state of the interface, and what the supervisor can do to it. There are no ports here.
-import ./board { Board, Cycle, has_tools, is_moved, is_swapped, may_move, total_work }
+import ./board {
+  Board, Cycle, has_tools, is_moved, is_pin_toggled, is_swapped, may_move, total_work,
+}
 import ./pace
 
 pub type Direction = left | right | up | down
@@ -14,6 +16,7 @@ pub type Action =
   | go(Direction)
   | pick_up
   | put_down
+  | toggle_pin
   | previous_car
   | next_car
   | next_overrun
@@ -73,6 +76,8 @@ pub fn App.apply(edit self, action: Action) {
   claim match action {
     :undo => true
     :go(_) if old @is_holding => @board.cycle == old @board.cycle
+    :toggle_pin if (old self).selected() is some(at) =>
+      is_pin_toggled(old @board.tasks, at, @board.tasks) and @board.cycle == old @board.cycle
     :speed_up => @board.tasks == old @board.tasks and @board.cycle == max(old @board.cycle - 1, 1)
     :slow_down =>
       @board.tasks == old @board.tasks and @board.cycle == min(old @board.cycle + 1, 86_400)
@@ -97,6 +102,7 @@ pub fn App.apply(edit self, action: Action) {
     :go(direction) => if @is_holding { @carry(direction) } else { @select_next(direction) }
     :pick_up => @is_holding = @selected() is not none
     :put_down => @is_holding = false
+    :toggle_pin => if @selected() is some(at) { @board.toggle_pin(at) }
     :previous_car => if @car > 0 { @car -= 1 }
     :next_car => if @car + 1 < @board.line.sequence.size { @car += 1 }
     :next_overrun => @select_next_overrun()

@@ -28,6 +28,8 @@ pub fn of_task(board: Board, at: Size) -> Details {
 }
 
 fn open_stations(board: Board, at: Size) -> Text {
+  if board.tasks[at].is_pinned { return "no other station, since it's pinned" }
+
   var numbers = List<Text>()
   for to in 0..board.line.stations.size {
     if to != board.tasks[at].station and board.can_move(at, to) { numbers.push("{to + 1}") }

@@ -2,8 +2,8 @@ pub const text = """
   Keys
     arrows         Select a task.
     Space, Enter   Pick it up, move it with the arrows, and put it down.
-    , .            Select the previous or the next car.
-    n              Go to the next overrun.
+    k              Pin it to its station, or unpin it.
+    n , .          Go to the next overrun, the previous car or the next car.
     + -            Speed the line up or slow it down, by a second a car.
     u              Undo. Changes are saved in the plan as you make them.
     d              Show all of the task's details.
@@ -13,7 +13,7 @@ pub const text = """
 
   In a lane, for the selected car
     12             A task's seconds on that car.
-    *              A fixed tool, or a task that needs one.
+    * ◆            A fixed tool or a task that needs one, and a pinned task.
     ‹ ›            A task that has to come before or after the selected one.
     ░░████▓▓ 77/70 A late start, the work, and any overrun. Here the worker
                    finishes after 77 s, and the car leaves her space at 70.

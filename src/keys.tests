@@ -18,6 +18,7 @@ table Key | typed: Str {
   faster  | "+"
   slower  | "-"
   undo    | "u"
+  pin     | "k"
 }
 
 data PlainState { line: PlainLine, station: Int = 0, row: Int = 0 }
@@ -35,6 +36,16 @@ fn PlainApp.press(edit self, key: Key) {
       @change(PlainLine { ..line, cycle: line.cycle - 1 }, station, row)
     }
     :slower => @change(PlainLine { ..line, cycle: line.cycle + 1 }, station, row)
+    :pin => if line.stations[station].tasks.get(row) is some(task) {
+      var changed = copy line
+      changed.stations[station].tasks[row].pinned_to = if task.pinned_to is none {
+        station
+      } else {
+        none
+      }
+
+      @change(changed, station, row)
+    }
     :undo => if @past.pop() is some(last) { (@now, @is_holding) = (last, false) }
   }
 }

@@ -105,8 +105,9 @@ fn task_row(app: App, at: Size, selected: Size?) {
   }
 
   is_fixed = task.tools.any(tool => not app.board.line.hand_tools.has(tool))
+  pin = if task.is_pinned { "◆ " } else { "" }
   ui.row(style: style, () => {
-    ui.label("{mark}{if is_fixed { "*" } else { " " }}{task.name}", style: style, width: :fill)
+    ui.label("{mark}{if is_fixed { "*" } else { " " }}{pin}{task.name}", style: style, width: :fill)
     ui.label(" {task.seconds[app.board.line.sequence[app.car]]}", style: style)
   })
 }

@@ -236,6 +236,23 @@ test "r reloads nothing if it can't write the copy" with scenarios {
   })
 }
 
+test "pins are saved, and don't show on the work sheets" with scenarios {
+  scenarios.run(main, autostart: false, () => {
+    write_file("plan.json", example)
+    printed = run_command("plan.json --print")
+    sun_visors = "{right}{down.repeat(3)}"
+    expect exit_code_after(open_board(), "{sun_visors}k{right}{right}{down}kq") == 0
+    expect run_command("plan.json --print") == printed
+
+    press(open_board(), "{right.repeat(3)}{down.repeat(4)}", "◆ Trunk liner")
+    app = open_board()
+    press(app, sun_visors, "◆ Sun visors")
+    press(app, " {right}", `"Sun visors" is pinned to "Roof".`)
+    expect exit_code_after(app, "{down}q") == 0
+    expect layout(saved_board()).contains("Dome light Sun visors |")
+  })
+}
+
 test "a full disk is reported, and the save is made once there's room" with scenarios {
   scenarios.run(main, autostart: false, () => {
     write_file("plan.json", small_plan)

@@ -99,7 +99,13 @@ fn open_stations(line: PlainLine, station: Int, row: Int) -> Text {
     }
   }
 
-  if open.is_empty() { "no other station" } else { open.join(", ") }
+  reason = if line.stations[station].tasks[row].pinned_to is none {
+    ""
+  } else {
+    ", since it's pinned"
+  }
+
+  if open.is_empty() { "no other station{reason}" } else { open.join(", ") }
 }
 
 fn check_task_details(screen: [List<Text>], line: PlainLine, station: Int, row: Int) {

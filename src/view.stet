@@ -16,6 +16,7 @@ const board_keys: List<(tui.Key, Action)> = [
   (:up, :go(:up)),
   (:down, :go(:down)),
   (:escape, :put_down),
+  (:char('k'), :toggle_pin),
   (:char(','), :previous_car),
   (:char('.'), :next_car),
   (:char('n'), :next_overrun),

@@ -63,6 +63,13 @@ test "a refused move says why" {
     .contains(`"Badge" needs "Press", which "Glass" lacks.`)
 }
 
+test "k pins a task, which is marked and can't be carried away, and k or u unpins it" {
+  expect screen_after("{down}k").contains("  ◆ Speaker") and screen_after("{down}k").count("◆") == 1
+  expect screen_after("{down}{down}k").contains(" *◆ Hinge")
+  expect screen_after("{down}k {right}").contains(`"Speaker" is pinned to "Wiring".`)
+  expect screen_after("{down}k{each("k", "u")}") == screen_after(down)
+}
+
 // Returns the words on the chart's row that begins with this text.
 fn chart_row(screen: Str, start: Str) -> Text {
   row = screen.split_text("│").first_where(part => part.starts_with(start))
