@@ -1,6 +1,6 @@
 // The state of the interface, and what the supervisor can do to it. There are no ports here.
 import ./board {
-  Board, Cycle, has_tools, is_moved, is_pin_toggled, is_swapped, may_move, total_work,
+  Board, Cycle, has_same_work, has_tools, is_moved, is_pin_toggled, is_swapped, may_move,
 }
 import ./pace
 
@@ -48,12 +48,6 @@ pub type App {
   claim every snapshot in @history { has_same_work(snapshot.board.value, @board) }
   // No key changes a model's total work, even by undoing.
   claim every method { has_same_work(old @board, @board) }
-
-spec fn has_same_work(a: Board, b: Board) -> Bool {
-  a.line == b.line and every model in 0..a.line.models.size {
-    total_work(a.tasks, model) == total_work(b.tasks, model)
-  }
-}
 
 pub fn App.new(take board: Board) -> App { App { board } }
 

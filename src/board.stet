@@ -165,6 +165,12 @@ pub fn Line.has_tools_for(self, task: Task, station: Size) -> Bool {
   true
 }
 
+fn Line.check_pin(self, task: Task, station: Size) {
+  if task.is_pinned and station != task.station {
+    fail BrokenRule.pinned(task.name, @stations[task.station].name)
+  }
+}
+
 fn check_prerequisites(tasks: [Task], at: Size) {
   task = tasks[at]
   for name in task.prerequisites {
@@ -203,10 +209,7 @@ fn Board.check_move(self, at: Size, to: Size) {
   claim succeeds == may_move(self, at, to)
 
   task = @tasks[at]
-  if task.is_pinned and to != task.station {
-    fail BrokenRule.pinned(task.name, @line.stations[task.station].name)
-  }
-
+  @line.check_pin(task, to)
   @line.check_tools(task, to)
   for other in @tasks {
     if task.needs(other) and other.station > to {
@@ -305,6 +308,46 @@ pub spec fn is_pin_toggled(before: [Task], at: Size, after: [Task]) -> Bool {
     and after.size == before.size
     and after[at].value == TaskDetails { ..before[at].value, is_pinned: not before[at].is_pinned }
     and after.without(at) == before.without(at)
+}
+
+// A station for each of a board's tasks, by its position in `tasks`.
+pub type Division = List<Size>
+
+// Returns the board with its tasks at these stations, where they keep the order that they had along
+// the line. Fails if that breaks a rule, or moves a pinned task.
+pub fn Board.divided(self, division: Division, cycle: Cycle) -> Board {
+  require division.size == @tasks.size
+  claim if succeeds { is_divided(self, division, result) and result.cycle == cycle }
+
+  var placed = List<Task>()
+  for at, task in @tasks {
+    @line.check_pin(task, division[at])
+    placed.push(at_station(task, division[at]))
+  }
+
+  Board.new(@line.value, placed.sorted_by(task => task.station), cycle)
+}
+
+// A task that stays is shared, and not copied.
+fn at_station(task: Task, station: Size) -> Task {
+  if station == task.station { task } else { Frozen.of(TaskDetails { ..task.value, station }) }
+}
+
+pub spec fn is_divided(before: Board, division: Division, after: Board) -> Bool {
+  division.size == before.tasks.size
+    and after.tasks.size == before.tasks.size
+    and has_same_work(before, after)
+    and every at, task in before.tasks {
+      (if task.is_pinned { division[at] == task.station }) and any other in after.tasks {
+        other.value == TaskDetails { ..task.value, station: division[at] }
+      }
+    }
+}
+
+pub spec fn has_same_work(a: Board, b: Board) -> Bool {
+  a.line == b.line and every model in 0..a.line.models.size {
+    total_work(a.tasks, model) == total_work(b.tasks, model)
+  }
 }
 
 // `may_move` is no stricter than the rules. If a task that isn't pinned can be put anywhere at a

@@ -9,3 +9,11 @@ pub fn line_speed(cycle: Cycle) -> Text {
 pub fn with_stations(tasks: [Task]) -> Text {
   tasks.map(task => "{task.name} ({task.station + 1})").join(", ")
 }
+
+// Returns a phrase to go on the end of an answer, which is empty if nothing is pinned.
+pub fn with_pins(tasks: [Task]) -> Text {
+  count = tasks.count(task => task.is_pinned)
+  if count == 0 { "" } else { " with {count.with_noun("task", "tasks")} pinned" }
+}
+
+pub const stopped_early = "The search for a balance stopped early, so a better one may exist."

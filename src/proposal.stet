@@ -1,0 +1,63 @@
+// A balance that's put to the supervisor. It's checked here, so a search needn't be trusted.
+import ./board { Board, Cycle, Division, Station, Task, is_divided }
+import ./pace
+import ./wording
+
+pub type Proposal {
+  pub readonly before: Board,
+  pub readonly after: Board,
+  // False if the search stopped early.
+  pub readonly is_best: Bool,
+  division: Division,
+}
+  claim is_divided(@before, @division, @after)
+  claim pace.at_every_station(@after).all(each => each.passes())
+
+// Returns none unless the division is a balance at this speed.
+pub fn Proposal.checked(
+  before: Board,
+  division: Division,
+  cycle: Cycle,
+  is_best: Bool,
+) -> Proposal? {
+  after = before.divided(division, cycle) catch _ { return none }
+  if not pace.at_every_station(after).all(each => each.passes()) { return none }
+
+  Proposal { before, after, is_best, division }
+}
+
+// The task is as it was before the move.
+pub data Move { task: Task, to: Size }
+
+pub fn Proposal.moves(self) -> List<Move> {
+  var moves = List<Move>()
+  for at, task in @before.tasks {
+    if @division[at] != task.station { moves.push(Move { task, to: @division[at] }) }
+  }
+
+  moves
+}
+
+// `verdict` is what the header would say.
+pub fn Proposal.page(self, verdict: Str) -> Text {
+  moves = @moves()
+  var text = "Proposal: {moves.size.with_noun("move", "moves")}{wording.with_pins(@before.tasks)}\n"
+  text.add("Speed: {wording.line_speed(@after.cycle)}\n")
+  text.add("Verdict: {verdict}\n")
+  if not @is_best { text.add("{wording.stopped_early}\n") }
+
+  line = @before.line
+  for Move { task, to } in moves {
+    text.add(
+      "\n{task.name} from {staffed(line.stations[task.station])} to {staffed(line.stations[to])}"
+    )
+    tools = task.tools.filter(tool => line.hand_tools.has(tool))
+    if not tools.is_empty() { text.add(", with the {tools.join(", ")}") }
+  }
+
+  text
+}
+
+fn staffed(station: Station) -> Text {
+  if station.worker is some(worker) { "{station.name} ({worker})" } else { station.name }
+}
