@@ -2,7 +2,7 @@
 //
 // A car enters the station every cycle, and stays in it for the station's space. The worker walks
 // along with it, and what she hasn't finished when the next car enters makes her start that late.
-import ./board { Board, Cycle, Task, total_work }
+import ./board { Board, Cycle, Line, Task, total_work }
 
 // One car's visit to a station, in seconds.
 pub data Visit {
@@ -61,11 +61,15 @@ pub fn at_station(board: Board, station: Size) -> Pace {
   claim result.passes() == (result.overrun_count() == 0)
   claim result.left_over() == backlog(works, board.cycle)
 
-  // Work is in whole seconds, so rounding down doesn't change whether it fits.
-  space = board.cycle * board.line.stations[station].length.units / board.line.car_spacing.units
+  space = space_at(board.line, station, board.cycle)
   work_by_model = work_at(board, station)
   visits = run_cars(board.line.sequence.map(model => work_by_model[model]), board.cycle, space)
   Pace { space, work_by_model, visits }
+}
+
+// Work is in whole seconds, so rounding down doesn't change whether it fits.
+pub fn space_at(line: Line, station: Size, cycle: Cycle) -> Int {
+  cycle * line.stations[station].length.units / line.car_spacing.units
 }
 
 pub fn at_every_station(board: Board) -> List<Pace> {

@@ -1,0 +1,95 @@
+// The state of a search at one speed: the loads that it has tried, the best balance that it has
+// found, and the work that it has done.
+//
+// Work is counted in steps, each of under a nanosecond. A search stops by those and not by the
+// clock, so that the same board always gets the same proposal.
+import ./board { Cycle, Division, Line }
+import ./constraints { Constraints, Load }
+import ./pace
+
+// With `on_time`, every station passes and none ends behind.
+pub type Goal = passing | on_time
+
+pub data Balance { division: Division, moves: Size }
+
+// How a worker with some load gets on with the sequence, whatever her space.
+data Trial { latest_finish: Int, left_over: Int }
+
+// Trials are forgotten when they take about this much memory.
+const max_trial_bytes = 32 << 20
+
+pub type Search {
+  pub readonly line: Frozen<Line>,
+  pub readonly cycle: Cycle,
+  pub readonly goal: Goal,
+  pub readonly best: Balance? = none,
+  pub steps: Int = 0,
+  pub step_limit: Int = 0,
+  spaces: List<Int>,
+  trials: Map<Load, Trial> = Map(),
+}
+
+pub fn Search.new(take line: Frozen<Line>, cycle: Cycle, goal: Goal) -> Search {
+  spaces = List.filled_by(line.stations.size, station => pace.space_at(line, station, cycle))
+  Search { line, cycle, goal, spaces }
+}
+
+pub fn Search.is_out_of_steps(self) -> Bool { @steps >= @step_limit }
+
+pub fn Search.would_improve(self, moves: Int) -> Bool {
+  best = @best else return true
+  moves < best.moves
+}
+
+// Keeps a division that's known to meet the goal, if it's the best so far.
+pub fn Search.record(edit self, constraints: Constraints, take division: Division) {
+  var moves: Size = 0
+  for at, task in constraints.board.tasks {
+    if division[at] != task.station { moves += 1 }
+  }
+
+  @steps += 4 * division.size
+  if @would_improve(moves) { @best = Balance { division, moves } }
+}
+
+// Returns the seconds by which a station would miss the goal with this load, or 0 if it meets it.
+pub fn Search.shortfall(edit self, station: Size, load: [Int]) -> Int {
+  space = @spaces[station]
+  easy = min(space, @cycle)
+  @steps += 5 + load.size
+  if load.all(seconds => seconds <= easy) { return 0 }
+
+  @trial(load).shortfall(space, @goal)
+}
+
+fn Trial.shortfall(self, space: Int, goal: Goal) -> Int {
+  max(@latest_finish - space, if goal is :on_time { @left_over } else { 0 })
+}
+
+// Returns false if the workers would miss the goal even if they could share out every second of
+// the line's whole load.
+pub fn Search.has_time_in_all(self, total: [Int]) -> Bool {
+  run_cars(@line, total, @cycle * @spaces.size).shortfall(@spaces.sum(), @goal) == 0
+}
+
+fn Search.trial(edit self, load: [Int]) -> Trial {
+  @steps += 20 + 2 * load.size
+  if @trials.get(load) is some(known) { return known }
+
+  @steps += 200 + 2 * @line.sequence.size
+  if @trials.size * (100 + 8 * load.size) > max_trial_bytes { @trials = Map() }
+  trial = run_cars(@line, load, @cycle)
+  @trials[copy load] = trial
+  trial
+}
+
+fn run_cars(line: Line, load: [Int], cycle: Int) -> Trial {
+  var latest_finish = 0, left_over = 0
+  for model in line.sequence {
+    finish = left_over + load[model]
+    latest_finish = max(latest_finish, finish)
+    left_over = max(finish - cycle, 0)
+  }
+
+  Trial { latest_finish, left_over }
+}
