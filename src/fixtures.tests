@@ -35,6 +35,15 @@ pub fn small_board() -> Board {
   plan.parse(small_plan) catch e { panic("{e.reason}") }
 }
 
+pub fn example_with_pins(names: [Str]) -> Text {
+  var text: Text = example
+  for name in names {
+    text = text.replace("\"name\": \"{name}\",", "\"name\": \"{name}\", \"pinned\": true,")
+  }
+
+  text
+}
+
 // Returns a plan with a 60 s cycle and one model, for stations that come from `station_with`.
 pub fn one_model_plan(stations: [Text], cars: Size = 1) -> Text {
   """

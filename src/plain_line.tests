@@ -50,6 +50,18 @@ pub fn PlainLine.new(seed: u32) -> PlainLine {
   PlainLine { cycle: 4 + rng.below(6), spacing_cm: 500 + 50 * rng.below(4), sequence, stations }
 }
 
+// Returns a line of up to eight tasks at up to four stations.
+pub fn PlainLine.short(seed: u32) -> PlainLine {
+  var line = PlainLine.new(seed), room = 8
+  line.stations.truncate(4)
+  for edit station in line.stations {
+    station.tasks.truncate(room)
+    room -= station.tasks.size
+  }
+
+  line
+}
+
 fn a_few_of(names: [Text], edit rng: random.Rng) -> List<Text> {
   var chosen = copy names
   rng.shuffle(edit chosen)
@@ -168,4 +180,43 @@ pub fn PlainLine.moved(self, from: (Int, Int), to: (Int, Int)) -> PlainLine {
   task = line.stations[from.0].tasks.remove(from.1)
   line.stations[to.0].tasks.insert(to.1, task)
   line
+}
+
+// Returns every way to divide the tasks that breaks no rule, with each station's in their old
+// order.
+pub fn PlainLine.divisions(self) -> List<PlainLine> {
+  var empty = self
+  for edit station in empty.stations { station.tasks.clear() }
+
+  var divisions: List<PlainLine> = [empty]
+  for task in @stations.flat_map(station => station.tasks) {
+    divisions = divisions.flat_map(line => List.filled_by(@stations.size, at => {
+      var longer = copy line
+      longer.stations[at].tasks.push(task)
+      longer
+    }))
+
+    divisions.retain(line => line.keeps_rules() and line.keeps_pins())
+  }
+
+  divisions
+}
+
+pub fn PlainLine.passes(self) -> Bool {
+  for station in 0..@stations.size {
+    if @cars(station).any(car => car.overrun > 0) { return false }
+  }
+
+  true
+}
+
+// Whether any station ends behind, and how many tasks have changed station. Lower is better.
+pub fn PlainLine.rank(self, before: PlainLine) -> (Bool, Int) {
+  var ends_behind = false, moves = 0
+  for at, station in @stations {
+    if @cars(at)[@sequence.size - 1].behind > 0 { ends_behind = true }
+    moves += station.tasks.count(task => not before.stations[at].tasks.has(task))
+  }
+
+  (ends_behind, moves)
 }

@@ -52,6 +52,15 @@ pub fn Search.record(edit self, constraints: Constraints, take division: Divisio
   if @would_improve(moves) { @best = Balance { division, moves } }
 }
 
+// Keeps a division that breaks no rule, if it meets the goal and is the best so far.
+pub fn Search.consider(edit self, constraints: Constraints, division: Division) {
+  for station, load in constraints.loads(division.map(place => some(place))) {
+    if @shortfall(station, load) > 0 { return }
+  }
+
+  @record(constraints, division)
+}
+
 // Returns the seconds by which a station would miss the goal with this load, or 0 if it meets it.
 pub fn Search.shortfall(edit self, station: Size, load: [Int]) -> Int {
   space = @spaces[station]

@@ -1,0 +1,68 @@
+// Answers the supervisor's questions about a board. There are no ports here.
+import ./board { Board, Cycle }
+import ./constraints { Constraints }
+import ./exhaustive
+import ./proposal { Proposal }
+import ./search { Goal, Search }
+
+pub type Answer = proposal(Proposal) | no_balance | gave_up
+
+// This takes two or three seconds, which leaves room for a slower computer.
+const usual_steps = 3_000_000_000
+
+// A search that can be taken up again.
+type Attempt { search: Search, is_complete: Bool = false, round_steps: Int = 100_000 }
+
+fn Attempt.new(constraints: Constraints, cycle: Cycle, goal: Goal) -> Attempt {
+  var search = Search.new(constraints.board.line, cycle, goal)
+  search.consider(constraints, constraints.present_division())
+  Attempt { search }
+}
+
+// A round's length doesn't depend on the limit, so a higher one finds all that a lower one does.
+fn Attempt.run_round(edit self, constraints: Constraints, step_limit: Int) {
+  @search.step_limit = min(@search.steps + @round_steps, step_limit)
+  @is_complete = exhaustive.run(constraints, edit @search)
+  @round_steps *= 2
+}
+
+fn Attempt.is_over(self, step_limit: Int) -> Bool { @is_complete or @search.steps >= step_limit }
+
+fn Attempt.find_any(edit self, constraints: Constraints, step_limit: Int) {
+  while @search.best is none and not @is_over(step_limit) { @run_round(constraints, step_limit) }
+}
+
+fn Attempt.find_best(edit self, constraints: Constraints, step_limit: Int) {
+  while not @is_over(step_limit) { @run_round(constraints, step_limit) }
+}
+
+// Prefers a balance in which no station ends behind, and then the fewest moves.
+pub fn balance(board: Board, steps: Int = usual_steps) -> Answer {
+  balance_at(Constraints.new(board), board.cycle, steps)
+}
+
+fn balance_at(constraints: Constraints, cycle: Cycle, steps: Int) -> Answer {
+  var passing = Attempt.new(constraints, cycle, :passing)
+  passing.find_any(constraints, steps)
+  first = passing.search.best else return if passing.is_complete { :no_balance } else { :gave_up }
+
+  var on_time = Attempt.new(constraints, cycle, :on_time)
+  steps_left = steps - passing.search.steps
+  on_time.search.consider(constraints, first.division)
+  on_time.find_any(constraints, steps_left / 2)
+  if on_time.search.best is not none {
+    on_time.find_best(constraints, steps_left)
+    return propose(constraints.board, on_time.search, is_best: on_time.is_complete)
+  }
+
+  passing.find_best(constraints, steps - on_time.search.steps)
+  propose(constraints.board, passing.search, is_best: on_time.is_complete and passing.is_complete)
+}
+
+fn propose(board: Board, search: Search, is_best: Bool) -> Answer {
+  best = search.best else panic("a search keeps its best balance")
+  :proposal(
+    Proposal.checked(board, best.division, search.cycle, is_best)
+      else panic("a search finds only balances")
+  )
+}
