@@ -10,6 +10,8 @@ pub type Answer = proposal(Proposal) | no_balance | gave_up
 // This takes two or three seconds, which leaves room for a slower computer.
 const usual_steps = 3_000_000_000
 
+const longest_cycle = 86_400
+
 // A search that can be taken up again.
 type Attempt { search: Search, is_complete: Bool = false, round_steps: Int = 100_000 }
 
@@ -41,7 +43,35 @@ pub fn balance(board: Board, steps: Int = usual_steps) -> Answer {
   balance_at(Constraints.new(board), board.cycle, steps)
 }
 
-fn balance_at(constraints: Constraints, cycle: Cycle, steps: Int) -> Answer {
+// Returns what `balance` would at the shortest cycle that has a balance. This takes up to twice the
+// steps. `no_balance` means that there's none at any speed.
+pub fn fastest(board: Board, steps: Int = usual_steps) -> Answer {
+  constraints = Constraints.new(board)
+
+  // A balance still passes if the line slows down, so the cycles can be halved.
+  var too_short = 0, long_enough = longest_cycle + 1, is_sure = true, steps_left = steps
+  while too_short + 1 < long_enough {
+    cycle = (too_short + long_enough) / 2
+    var attempt = Attempt.new(constraints, cycle, :passing)
+    attempt.find_any(constraints, steps_left / 3)
+    steps_left -= attempt.search.steps
+    if attempt.search.best is none {
+      (too_short, is_sure) = (cycle, attempt.is_complete)
+    } else {
+      long_enough = cycle
+    }
+  }
+
+  shortest = Cycle.of(long_enough) else return if is_sure { :no_balance } else { :gave_up }
+  balance_at(constraints, shortest, steps, is_best_cycle: is_sure)
+}
+
+fn balance_at(
+  constraints: Constraints,
+  cycle: Cycle,
+  steps: Int,
+  is_best_cycle: Bool = true,
+) -> Answer {
   var passing = Attempt.new(constraints, cycle, :passing)
   passing.find_any(constraints, steps)
   first = passing.search.best else return if passing.is_complete { :no_balance } else { :gave_up }
@@ -52,11 +82,16 @@ fn balance_at(constraints: Constraints, cycle: Cycle, steps: Int) -> Answer {
   on_time.find_any(constraints, steps_left / 2)
   if on_time.search.best is not none {
     on_time.find_best(constraints, steps_left)
-    return propose(constraints.board, on_time.search, is_best: on_time.is_complete)
+    return propose(
+      constraints.board,
+      on_time.search,
+      is_best: is_best_cycle and on_time.is_complete,
+    )
   }
 
   passing.find_best(constraints, steps - on_time.search.steps)
-  propose(constraints.board, passing.search, is_best: on_time.is_complete and passing.is_complete)
+  is_best = is_best_cycle and on_time.is_complete and passing.is_complete
+  propose(constraints.board, passing.search, is_best)
 }
 
 fn propose(board: Board, search: Search, is_best: Bool) -> Answer {

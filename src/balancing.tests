@@ -1,4 +1,4 @@
-import ./fixtures { example, example_with_pins }
+import ./fixtures { example, example_with_pins, one_model_plan, station_with }
 import ./plain_line { PlainLine }
 import ./plan
 
@@ -59,4 +59,53 @@ test "on a short line, b finds the best of every division, or says that it stopp
   (board, balances) = (plan.parse(line.json()), balances_at(line.divisions(), line.cycle))
   expect check_answer(balance(board), line, balances)
   _ = check_answer(balance(board, few_steps % 4000), line, balances)
+}
+
+test "f finds the example's shortest cycle, which may be longer than the present one" {
+  expect fastest(board_at(example, each(1, 56, 86_400))).summary() == "4 moves at 57 s"
+
+  pins = ["Sun visors", "Dome light", "Curtain airbags"]
+  expect fastest(plan.parse(example_with_pins(pins[..2]))).summary() == "6 moves at 57 s"
+  expect fastest(plan.parse(example_with_pins(pins))).summary() == "0 moves at 64 s"
+}
+
+test "b doesn't stop early on the example, at any speed" {
+  for cycle in 1..=100 {
+    answer = balance(board_at(example, cycle))
+    expect if cycle < 57 {
+      answer is :no_balance
+    } else {
+      answer is :proposal(found) and found.is_best
+    }
+  }
+}
+
+test "f reaches both ends of the range of speeds, and says if even the slowest has no balance" {
+  expect fastest(plan.parse(one_model_plan([station_with("S1", 0)]))).summary() == "0 moves at 1 s"
+
+  all_day = one_model_plan([station_with("S1", 86_400)])
+  expect fastest(plan.parse(all_day.replace("7.5", "6"))).summary() == "0 moves at 86400 s"
+  expect fastest(plan.parse(all_day.replace("7.5", "5.99"))).summary() == "no balance"
+}
+
+test "on a short line, f gives what b would at the shortest cycle, or says that it stopped early" (
+  seed: u32,
+  few_steps: u16,
+) {
+  line = PlainLine.short(seed)
+  divisions = line.divisions()
+  for steps in [usual_steps, Int(few_steps) % 20_000] {
+    :proposal(found) =
+      fastest(plan.parse(line.json()), steps) else panic("a slow enough line passes")
+    cycle = found.after.cycle
+    is_best = check_answer(:proposal(found), line, balances_at(divisions, cycle))
+    expect if is_best {
+      balances_at(divisions, cycle - 1).is_empty() or cycle == 1
+    } else {
+      steps < usual_steps
+    }
+
+    expect balance(board_at(line.json(), cycle), steps) is :proposal(same)
+      and same.after == found.after
+  }
 }
