@@ -1,15 +1,18 @@
 // The state of the interface, and what the supervisor can do to it. There are no ports here.
+import ./balancing { Answer, Question }
 import ./board {
   Board, Cycle, has_same_work, has_tools, is_moved, is_pin_toggled, is_swapped, may_move,
 }
 import ./pace
+import ./proposal { Proposal }
+import ./wording
 
 pub type Direction = left | right | up | down
 
 // 1 is down the line, and -1 is up it.
 type Step = Int where it == 1 or it == -1
 
-pub type Screen = board | details | sheet | help
+pub type Screen = board | details | sheet | help | searching(Question) | proposal(Proposal)
 
 pub type Action =
   // Moves the selection, and the task too if it's being held.
@@ -22,6 +25,7 @@ pub type Action =
   | next_overrun
   | speed_up
   | slow_down
+  | accept
   | undo
   | open(Screen)
 
@@ -66,9 +70,12 @@ pub fn App.apply(edit self, action: Action) {
     paces[@station].visits[@car].overrun > 0
   }
 
-  // Apart from an undo, only carrying moves a task, and only + and - change the speed.
+  // Apart from an undo or a proposal, only carrying moves a task, and only + and - change the
+  // speed.
   claim match action {
     :undo => true
+    :accept if old @screen is :proposal(shown) and shown.before == old @board =>
+      @board == shown.after
     :go(_) if old @is_holding => @board.cycle == old @board.cycle
     :toggle_pin if (old self).selected() is some(at) =>
       is_pin_toggled(old @board.tasks, at, @board.tasks) and @board.cycle == old @board.cycle
@@ -102,11 +109,45 @@ pub fn App.apply(edit self, action: Action) {
     :next_overrun => @select_next_overrun()
     :speed_up => @change_cycle(-1)
     :slow_down => @change_cycle(1)
+    :accept => @accept()
     :undo => return @undo()
     :open(screen) => (@screen, @is_holding) = (screen, false)
   }
 
   if @board != before.board.value { @history.push(before) }
+}
+
+fn App.accept(edit self) {
+  :proposal(shown) = replace(edit @screen, :board) else return
+  if shown.before != @board { return }
+
+  @board = shown.after
+  @select_near(@station, @row)
+}
+
+// Ends a search. An answer that has nothing to accept is only a notice.
+pub fn App.receive(edit self, question: Question, take answer: Answer) {
+  claim @board == old @board and @history == old @history
+
+  pins = wording.with_pins(@board.tasks)
+  speed = if question is :balance { "{@board.cycle} s" } else { "any speed" }
+  (@screen, @notice) = (:board, none)
+  match answer {
+    :proposal(found) if found.after != @board => @screen = :proposal(found)
+    :proposal(found) => {
+      unchanged = "Nothing needs to change at {@board.cycle} s{pins}."
+      @notice = if not found.is_best {
+        :warning("{unchanged} {wording.stopped_early}")
+      } else if question is :fastest {
+        :info("{unchanged} That's the fastest speed.")
+      } else {
+        :info(unchanged)
+      }
+    }
+    :no_balance => @notice = :refusal("No balance exists at {speed}{pins}.")
+    :gave_up => @notice =
+      :warning("The search gave up looking for a balance at {speed}{pins}. One may exist.")
+  }
 }
 
 fn App.undo(edit self) {

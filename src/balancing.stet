@@ -5,6 +5,8 @@ import ./exhaustive
 import ./proposal { Proposal }
 import ./search { Goal, Search }
 
+pub type Question = balance | fastest
+
 pub type Answer = proposal(Proposal) | no_balance | gave_up
 
 // This takes two or three seconds, which leaves room for a slower computer.

@@ -5,9 +5,11 @@ import cli
 import io
 import screen_io { ScreenIo }
 import system
+import tasks
 import terminal
 import extra/term_ui as ui
 import ./app { App, Notice }
+import ./background { Searcher, Searches }
 import ./plan
 import ./plan_file { PlanFile }
 import ./sheets
@@ -90,16 +92,23 @@ fn write_sheets(state: State) -> Notice {
   :warning("These sheets may not match the plan, so press r to reload it. {wrote}.")
 }
 
+fn run_view(edit state: State) -> ui.Ending {
+  options = ui.Options { uses_mouse: false, uses_alt: false, redraw_on: background.changed }
+  ui.run(edit state, options, (edit draft, edit provider) => with ui.View = edit provider {
+    background.follow(edit draft.app)
+    view.show(edit draft.app)
+    if ui.is_pressed(:char('r')) { reload(edit draft) }
+    if ui.is_pressed(:char('p')) { draft.app.notice = write_sheets(draft) }
+    autosave(edit draft)
+  })
+}
+
 // Takes over the terminal, runs the view until it ends, and then puts the terminal back.
 fn run_on_screen(edit state: State) -> ui.Ending {
   (ending, received) = terminal.full_screen(time_to_stop, screen => with ScreenIo = screen.io() {
-    options = ui.Options { uses_mouse: false, uses_alt: false }
-    ui.run(edit state, options, (edit draft, edit provider) => with ui.View = edit provider {
-      view.show(edit draft.app)
-      if ui.is_pressed(:char('r')) { reload(edit draft) }
-      if ui.is_pressed(:char('p')) { draft.app.notice = write_sheets(draft) }
-      autosave(edit draft)
-    })
+    with Searches = Searcher.new() {
+      tasks.cancel_when(() => run_view(edit state), background.serve)
+    }
   })
 
   // If a signal stopped the program, it exits by that signal once main has returned.

@@ -6,7 +6,9 @@ import server/scenarios {
   set_disk_fault, wait, start_command, write_file,
 }
 import ./board
-import ./fixtures { down, example, layout, one_model_plan, right, small_plan, station_with }
+import ./fixtures {
+  down, example, example_with_pins, layout, one_model_plan, right, small_plan, station_with,
+}
 
 fn screen(app: HostProcess) -> Text {
   var pane = tui.Pane.new(80, 24, 0)
@@ -128,7 +130,7 @@ test "a change is saved within a second, on any screen and whatever key comes ne
     key = u8(each(0..128))
     if key == 'u' { return }  // That takes the change back.
 
-    app.type_text("{hinge_to_trim}{each("", "d", "w", "?")}")
+    app.type_text("{hinge_to_trim}{each("", "d", "w", "?", "b")}")
     app.type_bytes([key])
     wait(1s)
     expect layout(saved_board()) == balanced
@@ -250,6 +252,67 @@ test "pins are saved, and don't show on the work sheets" with scenarios {
     press(app, " {right}", `"Sun visors" is pinned to "Roof".`)
     expect exit_code_after(app, "{down}q") == 0
     expect layout(saved_board()).contains("Dome light Sun visors |")
+  })
+}
+
+const escape = "\x1b"
+
+test "b changes nothing until it's accepted, and then one u undoes it all" with scenarios {
+  scenarios.run(main, autostart: false, () => {
+    write_file("plan.json", example)
+    app = open_board()
+    press(app, "b", "Proposal: 2 moves")
+    page = screen(app)
+    expect page.contains("Speed: a car every 60 s") and page.contains("Every station passes")
+    expect page.contains("Sun visors from Roof") or page.contains("Dome light from Roof")
+    expect page.contains("Seat belts from Floor") or page.contains("Trunk liner from Floor")
+    expect shown_sheets(app) == run_command("plan.json --print").stdout
+
+    press(app, escape, "1 Wiring")
+    wait(1s)
+    expect read_file("plan.json") == example
+
+    press(app, "b", "Proposal")
+    expect screen(app) == page
+    press(app, "\r", "1 Wiring")
+    expect screen(app).contains("Every station passes")
+    press(app, "b", "Nothing needs to change at 60 s.")
+    press(app, "u", "✗ Overruns at 2 of 6")
+  })
+}
+
+test "f changes the speed and the tasks as one change, which is saved" with scenarios {
+  scenarios.run(main, autostart: false, () => {
+    write_file("plan.json", example)
+    app = open_board()
+    press(app, "++++b", "No balance exists at 56 s.")
+    press(app, "f", "Proposal: 4 moves")
+    expect screen(app).contains("Speed: a car every 57 s") and not screen(app).contains("better")
+
+    app.type_text("\r")
+    wait(1s)
+    expect saved_board().cycle == 57
+      and run_command("plan.json --print").stdout.count("PASSES") == 6
+    press(app, "f", "Nothing needs to change at 57 s. That's the fastest speed.")
+    expect exit_code_after(app, "uq") == 0 and saved_board() == plan.parse(example_at(56))
+  })
+}
+
+test "a reload discards a proposal only if it replaces the board" with scenarios {
+  scenarios.run(main, autostart: false, () => {
+    write_file("plans/plan.json", example)
+    app = open_board("plans/plan.json")
+    app.type_text("k")
+    wait(1s)
+    press(app, "b", "Proposal: 2 moves with 1 task pinned")
+    press(app, "r", "Nobody else has changed")
+    expect screen(app).contains("Proposal")
+
+    write_file("plans/plan.json", example_at(62))
+    press(app, "r", copy_name(1))
+    expect screen(app).contains("every 62 s") and screen(app).contains("1 Wiring")
+    expect not screen(app).contains("◆") and read_file("plans/{copy_name(1)}") is none
+    expect kept_board(1) == plan.parse(example_with_pins(["Body plugs"]))
   })
 }
 

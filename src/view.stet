@@ -23,6 +23,8 @@ const board_keys: List<(tui.Key, Action)> = [
   (:char('+'), :speed_up),
   (:char('-'), :slow_down),
   (:char('u'), :undo),
+  (:char('b'), :open(:searching(:balance))),
+  (:char('f'), :open(:searching(:fastest))),
   (:char('d'), :open(:details)),
   (:char('w'), :open(:sheet)),
   (:char('?'), :open(:help)),
@@ -41,6 +43,10 @@ const sheet_keys: List<(tui.Key, Action)> = [
 ]
 
 const help_keys: List<(tui.Key, Action)> = [(:escape, :open(:board)), (:char('?'), :open(:board))]
+
+const searching_keys: List<(tui.Key, Action)> = [(:escape, :open(:board))]
+
+const proposal_keys: List<(tui.Key, Action)> = [(:enter, :accept), (:escape, :open(:board))]
 
 // This runs again after every key, so it changes the state only inside a handler.
 pub fn show(edit app: App) {
@@ -68,6 +74,20 @@ pub fn show(edit app: App) {
       page("help", help.text)
       footer(app, [("↑↓", "scroll"), ("Esc", "back")])
       handle_keys(edit app, help_keys)
+    }
+    :searching(question) => {
+      searching(match question {
+        :balance => "Searching for a balance at {app.board.cycle} s…"
+        :fastest => "Searching for the fastest speed…"
+      })
+
+      footer(app, [("Esc", "cancel")])
+      handle_keys(edit app, searching_keys)
+    }
+    :proposal(shown) => {
+      page("proposal", shown.page(verdict(pace.at_every_station(shown.after)).0))
+      footer(app, [("↑↓", "scroll"), ("Enter", "accept"), ("Esc", "discard")])
+      handle_keys(edit app, proposal_keys)
     }
   }
 
@@ -107,6 +127,13 @@ fn page(name: Str, text: Str) {
   ui.column(height: :fill, padding: (1, 0), () => {
     ui.separator()
     ui.scroll_list(name, lines.size, at => ui.text(lines[at]))
+  })
+}
+
+fn searching(title: Str) {
+  ui.column(height: :fill, padding: (1, 0), () => {
+    ui.separator()
+    ui.spinner(title)
   })
 }
 

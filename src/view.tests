@@ -1,4 +1,5 @@
 // A Session runs the view with no terminal.
+import ./balancing
 import ./fixtures {
   down, example, layout, left, one_model_plan, right, single_spaced, small_board, small_plan,
   station_with, up,
@@ -6,7 +7,12 @@ import ./fixtures {
 import ./plan
 
 fn render(edit session: ui.Session, edit app: App) -> tui.Frame {
-  session.render((edit provider) => with ui.View = edit provider { show(edit app) })
+  session.render((edit provider) => with ui.View = edit provider {
+    // Here a search ends at once, so that the next key goes to its answer.
+    if app.screen is :searching(:balance) { app.receive(:balance, balancing.balance(app.board)) }
+    if app.screen is :searching(:fastest) { app.receive(:fastest, balancing.fastest(app.board)) }
+    show(edit app)
+  })
 }
 
 fn after_typing(keys: Str, size: (Int, Int) = (80, 24)) -> (App, Text) {
