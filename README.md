@@ -8,7 +8,7 @@ Build it with `stet build`. Changes are saved in the plan as you make them, so s
     cp examples/trim-line.json tmp/plan.json
     tmp/main tmp/plan.json
 
-Roof and Floor both overrun when Lux cars come together. Press `n` to see where. To mend that, carry "Sun visors" to Floor and "Seat belts" to Seats. It works at 80 columns by 24 rows, and 160 by 34 shows all of the example.
+Roof and Floor both overrun when Lux cars come together. Press `n` to see where. To mend that, carry "Sun visors" to Floor and "Seat belts" to Seats, or press `b`. It works at 80 columns by 24 rows, and 160 by 34 shows all of the example.
 
 The header is red if any station overruns. It's yellow if all pass but some end the sequence behind, and might overrun on further cars. Otherwise it's green.
 
@@ -19,12 +19,16 @@ The header is red if any station overruns. It's yellow if all pass but some end 
 | `k` | Pin it to its station, or unpin it. A pinned task is marked ◆, and only its turn can change |
 | `,` `.` `n` | Select the previous car, the next car, or the next overrun |
 | `+` `-` | Speed the line up or slow it down, by a second a car |
+| `b` | Propose a balance for this speed |
+| `f` | Propose the fastest speed that has a balance, which may be slower than this one |
 | `u` | Undo |
 | `d` | Show all of the task's details: its times, its tools, where it can go, and what it comes after and before |
 | `w` | Show the station's work sheet |
 | `p` | Write all the sheets to work-sheets.txt, or to the file given with `--sheets FILE` |
 | `r` | Reload the plan, after it has been edited elsewhere |
 | `?` `q` | Explain the marks on the screen, or quit |
+
+A *balance* is a division of the tasks that breaks no rule, and in which every station passes. `b` prefers one in which no station ends behind, and then the fewest tasks changing station. It never moves a pinned task. The proposal lists the moves, and nothing changes until Enter accepts it, as one change that `u` undoes. Esc discards it, or cancels the search.
 
 A reload can't be undone. So if the board differs from the one that was opened or last reloaded, `r` first keeps it, with any unsaved changes, as a plan of its own, in the folder where the program was started. For plans/plan.json that's plan.json.before-reload-1, or the lowest number whose name is free, and the notice names it. If the copy can't be written, `r` says why, and the board and its undo history stay. Quitting keeps no copy, so moves that an editor has saved over are gone if you quit without pressing `r`.
 

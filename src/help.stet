@@ -5,11 +5,11 @@ pub const text = """
     k              Pin it to its station, or unpin it.
     n , .          Go to the next overrun, the previous car or the next car.
     + -            Speed the line up or slow it down, by a second a car.
+    b f            Propose a balance for this speed, or for the fastest one.
     u              Undo. Changes are saved in the plan as you make them.
     d              Show all of the task's details.
     w p            Show the station's work sheet, or write them all to a file.
-    r              Reload the plan, after it has been edited elsewhere.
-    q              Quit.
+    r q            Reload the plan after it has been edited elsewhere, or quit.
 
   In a lane, for the selected car
     12             A task's seconds on that car.

@@ -106,11 +106,14 @@ fn board_screen(edit app: App, paces: [Pace]) {
     footer(app, [
       ("Space", "pick up"),
       (",.", "car"),
-      ("n", "overrun"),
       ("+-", "speed"),
+      ("b", "balance"),
       ("u", "undo"),
       ("d", "details"),
       ("w", "sheet"),
+      ("n", "overrun"),
+      ("f", "fastest"),
+      ("k", "pin"),
       ("?", "help"),
       ("q", "quit"),
     ])
@@ -175,19 +178,26 @@ fn footer(app: App, hints: [(Str, Str)]) {
   }
 }
 
-// The hints close up if they're short of room, so the keys are bold to keep them apart.
+// The hints close up if they're short of room, so the keys are bold to keep them apart. If that's
+// not enough, some are left out from the right, but never the last two.
 fn key_hints(hints: [(Str, Str)]) {
   ui.with_size(height: :fixed(1), (columns, _) => {
-    width = hints.sum(((key, effect)) => tui.display_width(" {key} {effect} "))
-    gap = if width <= columns { " " } else { "" }
+    var shown = copy hints
+    while shown.size > 2 and hints_width(shown) > columns { _ = shown.remove(shown.size - 3) }
+
+    gap = if hints_width(shown) + shown.size <= columns { " " } else { "" }
     var runs = List<tui.Run>()
-    for (key, effect) in hints {
+    for (key, effect) in shown {
       runs.push(tui.Run { text: " {key}", style: Style { bold: true } })
       runs.push(tui.Run { text: " {effect}{gap}", style: Style { dim: true } })
     }
 
     ui.styled_text(runs, wraps: false)
   })
+}
+
+fn hints_width(hints: [(Str, Str)]) -> Int {
+  hints.sum(((key, effect)) => tui.display_width(" {key} {effect}"))
 }
 
 fn handle_keys(edit app: App, keys: [(tui.Key, Action)]) {

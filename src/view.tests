@@ -245,6 +245,15 @@ test "the key hints and the help list d, and the hints still fit in 80 columns" 
   expect single_spaced(screen_after("?")).contains("d Show all of the task's details.")
 }
 
+test "the hints keep b, ? and q at 80 columns, and the help and a wide screen have f and k too" {
+  hints = copy screen_after("").lines()[23]
+  expect hints.contains("b balance") and hints.ends_with("? help q quit")
+  expect after_typing("", (120, 24)).1.contains("n overrun  f fastest  k pin  ? help")
+
+  help_page = single_spaced(screen_after("?"))
+  expect help_page.contains("b f Propose a balance") and help_page.contains("k Pin it")
+}
+
 test "? explains the keys and the marks" {
   expect screen_after("?").contains("Go to the next overrun") and screen_after("?").contains("21!")
   expect screen_after("??") == screen_after("")
