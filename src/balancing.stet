@@ -1,4 +1,5 @@
 // Answers the supervisor's questions about a board. There are no ports here.
+import ./annealing { Annealer }
 import ./board { Board, Cycle }
 import ./constraints { Constraints }
 import ./exhaustive
@@ -14,19 +15,30 @@ const usual_steps = 3_000_000_000
 
 const longest_cycle = 86_400
 
-// A search that can be taken up again.
-type Attempt { search: Search, is_complete: Bool = false, round_steps: Int = 100_000 }
+// A search in which the two methods take turns, in rounds that get longer. They share the best
+// balance, so a good one from annealing lets the exhaustive search finish sooner.
+type Attempt {
+  search: Search,
+  annealer: Annealer,
+  is_complete: Bool = false,
+  round_steps: Int = 100_000,
+}
 
 fn Attempt.new(constraints: Constraints, cycle: Cycle, goal: Goal) -> Attempt {
   var search = Search.new(constraints.board.line, cycle, goal)
   search.consider(constraints, constraints.present_division())
-  Attempt { search }
+  annealer = Annealer.new(constraints, edit search)
+  Attempt { search, annealer }
 }
 
 // A round's length doesn't depend on the limit, so a higher one finds all that a lower one does.
 fn Attempt.run_round(edit self, constraints: Constraints, step_limit: Int) {
   @search.step_limit = min(@search.steps + @round_steps, step_limit)
   @is_complete = exhaustive.run(constraints, edit @search)
+  if @is_complete { return }
+
+  @search.step_limit = min(@search.steps + @round_steps, step_limit)
+  @annealer.run(constraints, edit @search)
   @round_steps *= 2
 }
 

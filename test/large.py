@@ -3,18 +3,16 @@
 
 Each line of the sheets is compared with a separate calculation from the plan that it saves.
 """
-import fcntl
 import json
 import math
 import os
-import pty
 import random
-import struct
 import subprocess
-import termios
 import time
 from fractions import Fraction
 from itertools import zip_longest
+
+from board_terminal import Board
 
 STATIONS, TASKS_EACH, MODELS, CARS = 300, 15, 20, 2000
 DOWN, RIGHT = b"\x1b[B", b"\x1b[C"
@@ -45,25 +43,12 @@ def make_plan():
 
 
 def type_keys(keys, plan="plan.json", once_open=lambda: None):
-    keyboard, terminal = pty.openpty()
-    fcntl.ioctl(terminal, termios.TIOCSWINSZ, struct.pack("4H", 50, 200, 0, 0))
-    program = subprocess.Popen([os.environ["PROGRAM"], plan], stdin=terminal, stdout=terminal)
-    os.close(terminal)
-
-    started, screen = time.monotonic(), b""
-    while b"pick up" not in screen:
-        screen += os.read(keyboard, 65536)
+    started = time.monotonic()
+    board = Board(plan)
     opened = time.monotonic()
 
     once_open()
-    os.write(keyboard, keys)
-    try:
-        while os.read(keyboard, 65536):
-            pass
-    except OSError:
-        pass  # On Linux, this is how a read says that the program has closed the terminal.
-
-    assert program.wait() == 0
+    board.quit(keys)
     print(f"opened in {opened - started:.2f} s, and took {time.monotonic() - opened:.2f} s for the keys")
 
 
@@ -149,6 +134,19 @@ with open("work-sheets.txt") as file:
 check_sheets(after, sheets)
 assert all(text in sheets for text in ["PASSES", "DOES NOT PASS", "Ends the sequence"])
 assert subprocess.check_output([os.environ["PROGRAM"], "plan.json", "--print"], text=True) == sheets
+
+# Accept the fastest speed, and check by the separate calculation that every station passes.
+with open("fastest.json", "w") as file:
+    json.dump(before, file)
+board = Board("fastest.json")
+board.press(b"f", "a better one may exist")
+board.quit(b"\rpq")
+
+with open("fastest.json") as plan, open("work-sheets.txt") as file:
+    fastest, sheets = json.load(plan), file.read()
+check_sheets(fastest, sheets)
+assert fastest["cycle_seconds"] < 60 and sheets.count("PASSES") == STATIONS
+assert all_tasks(fastest) == all_tasks(before)
 
 # Reload a plan that's outside the working folder, where links have taken two names for its copy.
 os.mkdir("elsewhere")
