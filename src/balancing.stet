@@ -1,10 +1,11 @@
 // Answers the supervisor's questions about a board. There are no ports here.
 import ./annealing { Annealer }
+import ./balance_spec { has_no_balance, speeding_up_makes_no_balance }
 import ./board { Board, Cycle }
 import ./constraints { Constraints }
 import ./exhaustive
 import ./proposal { Proposal }
-import ./search { Goal, Search }
+import ./search { Goal, Search, continues }
 
 pub type Question = balance | fastest
 
@@ -52,24 +53,58 @@ fn Attempt.find_best(edit self, constraints: Constraints, step_limit: Int) {
   while not @is_over(step_limit) { @run_round(constraints, step_limit) }
 }
 
+fn any_balance(constraints: Constraints, cycle: Cycle, step_limit: Int) -> Attempt {
+  claim result.search.cycle == cycle
+  claim if result.is_complete and result.search.best is none {
+    has_no_balance(constraints.board, cycle)
+  }
+
+  var attempt = Attempt.new(constraints, cycle, :passing)
+  attempt.find_any(constraints, step_limit)
+  attempt
+}
+
 // Prefers a balance in which no station ends behind, and then the fewest moves.
 pub fn balance(board: Board, steps: Int = usual_steps) -> Answer {
+  claim if result is :no_balance { has_no_balance(board, board.cycle) }
+  claim if result is :proposal(found) { found.before == board and found.after.cycle == board.cycle }
+
   balance_at(Constraints.new(board), board.cycle, steps)
 }
 
 // Returns what `balance` would at the shortest cycle that has a balance. This takes up to twice the
 // steps. `no_balance` means that there's none at any speed.
 pub fn fastest(board: Board, steps: Int = usual_steps) -> Answer {
+  claim if result is :no_balance {
+    every cycle: Cycle { has_no_balance(board, cycle) }
+  }
+
+  claim if result is :proposal(found) {
+    found.before == board
+      and if found.is_best {
+        every cycle in 1..found.after.cycle { has_no_balance(board, cycle) }
+      }
+  }
+
   constraints = Constraints.new(board)
 
   // A balance still passes if the line slows down, so the cycles can be halved.
   var too_short = 0, long_enough = longest_cycle + 1, is_sure = true, steps_left = steps
   while too_short + 1 < long_enough {
+    invariant if is_sure {
+      every faster in 1..too_short + 1 { has_no_balance(board, faster) }
+    }
+
     cycle = (too_short + long_enough) / 2
-    var attempt = Attempt.new(constraints, cycle, :passing)
-    attempt.find_any(constraints, steps_left / 3)
+    attempt = any_balance(constraints, cycle, steps_left / 3)
     steps_left -= attempt.search.steps
     if attempt.search.best is none {
+      prove every faster in 1..cycle + 1 {
+        if attempt.is_complete { has_no_balance(board, faster) }
+      } by {
+        speeding_up_makes_no_balance(board, cycle, faster)
+      }
+
       (too_short, is_sure) = (cycle, attempt.is_complete)
     } else {
       long_enough = cycle
@@ -77,7 +112,9 @@ pub fn fastest(board: Board, steps: Int = usual_steps) -> Answer {
   }
 
   shortest = Cycle.of(long_enough) else return if is_sure { :no_balance } else { :gave_up }
-  balance_at(constraints, shortest, steps, is_best_cycle: is_sure)
+  :proposal(found) = balance_at(constraints, shortest, steps, is_best_cycle: is_sure)
+    else panic("a shorter search found a balance")
+  :proposal(found)
 }
 
 fn balance_at(
@@ -86,8 +123,14 @@ fn balance_at(
   steps: Int,
   is_best_cycle: Bool = true,
 ) -> Answer {
-  var passing = Attempt.new(constraints, cycle, :passing)
-  passing.find_any(constraints, steps)
+  claim if result is :no_balance { has_no_balance(constraints.board, cycle) }
+  claim if result is :proposal(found) {
+    found.before == constraints.board
+      and found.after.cycle == cycle
+      and (is_best_cycle or not found.is_best)
+  }
+
+  var passing = any_balance(constraints, cycle, steps)
   first = passing.search.best else return if passing.is_complete { :no_balance } else { :gave_up }
 
   var on_time = Attempt.new(constraints, cycle, :on_time)

@@ -1,8 +1,12 @@
 // Goes through every division, except those that it can rule out. So if it finishes, the search has
 // the balance with the fewest moves, or there is none.
-import ./board { Task }
-import ./constraints { Constraints, Load, add_task, remove_task }
-import ./search { Search }
+import ./balance_spec {
+  a_balance_has_time_in_all, has_no_balance, is_balance, could_join, part_of_a_balance_keeps_up,
+  part_of_a_balance_has_room, with_task, total_load,
+}
+import ./board { Board, Division, Task, total_work }
+import ./constraints { Constraints, Load, add_task, are_loads, remove_task }
+import ./search { Search, continues }
 
 // The stations that a task may still go to. It's placed once there's just one.
 data Range { first: Size, last: Size }
@@ -13,18 +17,73 @@ fn Range.place(self) -> Size? {
   if @first == @last { @first } else { none }
 }
 
+spec fn places(ranges: [Range]) -> [Size?] { ranges.map(range => range.place()) }
+
+spec fn is_within(ranges: [Range], division: Division) -> Bool {
+  ranges.size == division.size and every at, range in ranges { range.has(division[at]) }
+}
+
+// The search mustn't rule this division out.
+spec fn is_sought(board: Board, search: Search, ranges: [Range], division: Division) -> Bool {
+  search.goal is :passing
+    and search.line == board.line
+    and is_balance(board, search.cycle, division)
+    and is_within(ranges, division)
+}
+
+spec fn is_dead_end(board: Board, search: Search, ranges: [Range]) -> Bool {
+  every division: Division { not is_sought(board, search, ranges, division) }
+}
+
+spec fn loses_none(board: Board, search: Search, wide: [Range], narrow: [Range]) -> Bool {
+  narrow.size == wide.size
+    and (every at, range in narrow {
+      wide[at].first <= range.first and range.last <= wide[at].last
+    })
+    and every division: Division {
+      if is_sought(board, search, wide, division) { is_within(narrow, division) }
+    }
+}
+
 // Returns false if it ran out of steps.
 pub fn run(constraints: Constraints, edit search: Search) -> Bool {
+  claim continues(old search, search)
+  claim if result
+      and search.best is none
+      and search.goal is :passing
+      and search.line == constraints.board.line {
+    has_no_balance(constraints.board, search.cycle)
+  }
+
   board = constraints.board
   var total = List.filled(board.line.models.size, 0)
-  for task in board.tasks { add_task(edit total, task) }
-  if not search.has_time_in_all(total) { return true }
+  for at, task in board.tasks {
+    invariant every model, work in total { work == total_work(board.tasks[..at], model) }
+
+    add_task(edit total, task)
+  }
+
+  prove total == total_load(board)
+  if not search.has_time_in_all(total) {
+    prove every division: Division {
+      if is_balance(board, search.cycle, division) {
+        search.goal is not :passing or search.line != board.line
+      }
+    } by {
+      a_balance_has_time_in_all(board, search.cycle, division)
+    }
+
+    return true
+  }
 
   anywhere = Range { first: 0, last: board.line.stations.size - 1 }
   explore(constraints, edit search, List.filled(board.tasks.size, anywhere))
 }
 
 fn explore(constraints: Constraints, edit search: Search, take ranges: List<Range>) -> Bool {
+  claim continues(old search, search)
+  claim if result and search.best is none { is_dead_end(constraints.board, old search, old ranges) }
+
   if search.is_out_of_steps() { return false }
 
   board = constraints.board
@@ -39,7 +98,15 @@ fn explore(constraints: Constraints, edit search: Search, take ranges: List<Rang
     return true
   }
 
-  for station in nearest_first(constraints, next, ranges[next]) {
+  stations = nearest_first(constraints, next, ranges[next])
+  for tried, station in stations {
+    invariant continues(old search, search)
+    invariant every division: Division {
+      if search.best is none and is_sought(board, old search, ranges, division) {
+        stations[tried..].has(division[next])
+      }
+    }
+
     if not search.would_improve(outlook.fewest_moves) { return true }
 
     var chosen = copy ranges
@@ -51,6 +118,11 @@ fn explore(constraints: Constraints, edit search: Search, take ranges: List<Rang
 }
 
 fn nearest_first(constraints: Constraints, at: Size, range: Range) -> List<Size> {
+  require at < constraints.board.tasks.size, range.last < constraints.board.line.stations.size
+  claim every station in range.first..range.last + 1 {
+    if constraints.is_allowed[at][station] { result.has(station) }
+  }
+
   var stations = List<Size>()
   for station in range.first..range.last + 1 {
     if constraints.is_allowed[at][station] { stations.push(station) }
@@ -61,10 +133,31 @@ fn nearest_first(constraints: Constraints, at: Size, range: Range) -> List<Size>
 
 // Returns none if the tasks that are placed are already too much for some station.
 fn placed_loads(constraints: Constraints, edit search: Search, ranges: [Range]) -> List<Load>? {
+  claim continues(old search, search)
+  claim if result is some(loads) {
+    are_loads(constraints.board, places(ranges), loads)
+  } else {
+    is_dead_end(constraints.board, old search, ranges)
+  }
+
   loads = constraints.loads(ranges.map(range => range.place()))
   search.steps += (ranges.size + loads.size) * (15 + search.line.models.size)
   for station, load in loads {
-    if search.shortfall(station, load) > 0 { return none }
+    if search.shortfall(station, load) > 0 {
+      prove every division: Division {
+        if is_sought(constraints.board, old search, ranges, division) { false }
+      } by {
+        part_of_a_balance_keeps_up(
+          constraints.board,
+          search.cycle,
+          places(ranges),
+          division,
+          station,
+        )
+      }
+
+      return none
+    }
   }
 
   loads
@@ -73,37 +166,108 @@ fn placed_loads(constraints: Constraints, edit search: Search, ranges: [Range]) 
 // Trims the stations where a task can't be from each end of its range. Returns false if no balance
 // is left.
 fn narrow(constraints: Constraints, edit search: Search, edit ranges: List<Range>) -> Bool {
+  spec board = constraints.board
+  claim continues(old search, search)
+  claim if result {
+    loses_none(board, old search, old ranges, ranges)
+  } else {
+    is_dead_end(board, old search, old ranges)
+  }
+
   var loads = placed_loads(constraints, edit search, ranges) else return false
+  prove every division: Division {
+    every at, range in old ranges {
+      if is_sought(board, old search, old ranges, division) and range.place() is none {
+        could_join(
+          board.line,
+          (old search).cycle,
+          board.tasks[at],
+          division[at],
+          loads[division[at]],
+        )
+      }
+    }
+  } by {
+    part_of_a_balance_has_room(board, search.cycle, places(ranges), division, at)
+  }
+
+  spec start_loads = loads
   for at in 0..ranges.size {
-    range = ranges[at]
-    var first: Int = range.first
+    invariant continues(old search, search) and loads == start_loads
+    invariant loses_none(board, old search, old ranges, ranges)
+
+    var first = ranges[at].first
     search.steps += 4 * constraints.prerequisites[at].size
-    for other in constraints.prerequisites[at] { first = max(first, ranges[other].first) }
-    while range.place() is none
-        and range.has(first)
-        and not may_join(constraints, edit search, at, first, edit loads[first]) {
-      first += 1
+    for other in constraints.prerequisites[at] {
+      invariant first >= ranges[at].first and every division: Division {
+        if is_sought(board, old search, old ranges, division) { first <= division[at] }
+      }
+
+      first = max(first, ranges[other].first)
     }
 
-    if not range.has(first) { return false }
-    ranges[at].first = first
+    ranges[at].first =
+      nearest_fit(constraints, edit search, edit loads, at, ranges[at], first, 1) else return false
   }
 
   for at in reverse 0..ranges.size {
-    range = ranges[at]
-    var last: Int = range.last
-    for other in constraints.dependents[at] { last = min(last, ranges[other].last) }
-    while range.place() is none
-        and range.has(last)
-        and not may_join(constraints, edit search, at, last, edit loads[last]) {
-      last -= 1
+    invariant continues(old search, search) and loads == start_loads
+    invariant loses_none(board, old search, old ranges, ranges)
+
+    var last = ranges[at].last
+    for other in constraints.dependents[at] {
+      invariant last <= ranges[at].last and every division: Division {
+        if is_sought(board, old search, old ranges, division) { division[at] <= last }
+      }
+
+      last = min(last, ranges[other].last)
     }
 
-    if not range.has(last) { return false }
-    ranges[at].last = last
+    ranges[at].last =
+      nearest_fit(constraints, edit search, edit loads, at, ranges[at], last, -1) else return false
   }
 
   true
+}
+
+// Goes along a task's range from a station, and returns the first where the task might fit.
+fn nearest_fit(
+  constraints: Constraints,
+  edit search: Search,
+  edit loads: List<Load>,
+  at: Size,
+  range: Range,
+  from: Size,
+  step: Int,
+) -> Size? {
+  require step == 1 or step == -1
+  spec board = constraints.board
+  claim continues(old search, search) and loads == old loads
+  claim if result is some(found) { range.has(found) }
+  claim every other in 0..loads.size {
+    if search.goal is :passing
+        and search.line == board.line
+        and range.has(from)
+        and range.has(other)
+        and (if step > 0 { from <= other } else { other <= from })
+        and (range.place() is not none
+          or could_join(board.line, search.cycle, board.tasks[at], other, loads[other])) {
+      result is some(found) and if step > 0 { found <= other } else { other <= found }
+    }
+  }
+
+  var station: Int = from
+  while range.has(station) {
+    // A task that's placed is in its station's load already.
+    if range.place() is not none
+        or may_join(constraints, edit search, at, station, edit loads[station]) {
+      return station
+    }
+
+    station += step
+  }
+
+  none
 }
 
 // Returns false if the task can't be added to the station's load, which is left as it was.
@@ -114,12 +278,21 @@ fn may_join(
   station: Size,
   edit load: Load,
 ) -> Bool {
+  spec board = constraints.board
+  claim continues(old search, search) and load == old load
+  claim if search.goal is :passing
+      and search.line == board.line
+      and could_join(board.line, search.cycle, board.tasks[at], station, load) {
+    result
+  }
+
   search.steps += 2
   if not constraints.is_allowed[at][station] { return false }
   if search.is_out_of_steps() { return true }
 
   task = constraints.board.tasks[at]
   add_task(edit load, task)
+  prove load == with_task(old load, task)
   shortfall = search.shortfall(station, load)
   remove_task(edit load, task)
   shortfall == 0

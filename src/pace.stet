@@ -134,7 +134,7 @@ spec fn work_by_car(board: Board, station: Int) -> [Int] {
 }
 
 // The seconds that are unfinished after these cars, when the next one enters.
-spec fn backlog(works: [Int], cycle: Int) -> Int {
+pub spec fn backlog(works: [Int], cycle: Int) -> Int {
   claim result >= 0
 
   last = works.last() else return 0

@@ -3,6 +3,7 @@
 //
 // Work is counted in steps, each of under a nanosecond. A search stops by those and not by the
 // clock, so that the same board always gets the same proposal.
+import ./balance_spec { keeps_up, total_space, work_by_car }
 import ./board { Cycle, Division, Line }
 import ./constraints { Constraints, Load }
 import ./pace
@@ -27,6 +28,21 @@ pub type Search {
   pub step_limit: Int = 0,
   spaces: List<Int>,
   trials: Map<Load, Trial> = Map(),
+}
+  claim @spaces
+    == range_list(0, @line.stations.size).map(station => balance_spec.space(@line, station, @cycle))
+  claim every load, trial in @trials { is_trial_of(@line, load, @cycle, trial) }
+
+spec fn is_trial_of(line: Line, load: [Int], cycle: Int, trial: Trial) -> Bool {
+  trial.latest_finish == balance_spec.latest_finish(work_by_car(line, load), cycle)
+}
+
+// It's the same search, and hasn't lost its balance.
+pub spec fn continues(before: Search, after: Search) -> Bool {
+  after.line == before.line
+    and after.cycle == before.cycle
+    and after.goal == before.goal
+    and (before.best is none or after.best is not none)
 }
 
 pub fn Search.new(take line: Frozen<Line>, cycle: Cycle, goal: Goal) -> Search {
@@ -63,6 +79,8 @@ pub fn Search.consider(edit self, constraints: Constraints, division: Division) 
 
 // Returns the seconds by which a station would miss the goal with this load, or 0 if it meets it.
 pub fn Search.shortfall(edit self, station: Size, load: [Int]) -> Int {
+  claim if @goal is :passing and keeps_up(@line, station, @cycle, load) { result == 0 }
+
   space = @spaces[station]
   easy = min(space, @cycle)
   @steps += 5 + load.size
@@ -78,10 +96,19 @@ fn Trial.shortfall(self, space: Int, goal: Goal) -> Int {
 // Returns false if the workers would miss the goal even if they could share out every second of
 // the line's whole load.
 pub fn Search.has_time_in_all(self, total: [Int]) -> Bool {
+  spec count = @line.stations.size
+  claim if @goal is :passing {
+    result
+      == (balance_spec.latest_finish(work_by_car(@line, total), @cycle * count)
+        <= total_space(@line, count, @cycle))
+  }
+
   run_cars(@line, total, @cycle * @spaces.size).shortfall(@spaces.sum(), @goal) == 0
 }
 
 fn Search.trial(edit self, load: [Int]) -> Trial {
+  claim is_trial_of(@line, load, @cycle, result)
+
   @steps += 20 + 2 * load.size
   if @trials.get(load) is some(known) { return known }
 
@@ -93,8 +120,14 @@ fn Search.trial(edit self, load: [Int]) -> Trial {
 }
 
 fn run_cars(line: Line, load: [Int], cycle: Int) -> Trial {
+  claim is_trial_of(line, load, cycle, result)
+
+  spec works = work_by_car(line, load)
   var latest_finish = 0, left_over = 0
-  for model in line.sequence {
+  for car, model in line.sequence {
+    invariant latest_finish == balance_spec.latest_finish(works[..car], cycle)
+    invariant left_over == pace.backlog(works[..car], cycle)
+
     finish = left_over + load[model]
     latest_finish = max(latest_finish, finish)
     left_over = max(finish - cycle, 0)
