@@ -1,7 +1,8 @@
 // The state of the interface, and what the supervisor can do to it. There are no ports here.
 import ./balancing { Answer, Question }
 import ./board {
-  Board, Cycle, has_same_work, has_tools, is_moved, is_pin_toggled, is_swapped, may_move,
+  Board, Cycle, has_same_work, has_tools, is_moved, is_pin_toggled, is_swapped,
+  keeps_pinned_stations, may_move,
 }
 import ./pace
 import ./proposal { Proposal }
@@ -64,6 +65,9 @@ pub fn App.apply(edit self, action: Action) {
   claim if old @is_holding and action == :go(:up) { is_reordered(old self, self, -1) }
   claim if old @is_holding and action == :go(:down) { is_reordered(old self, self, 1) }
   claim if @notice is some(:refusal(_)) { @board == old @board }
+
+  // A pinned task never changes station. That reads both ways, so it holds of a change's undo too.
+  claim action is :undo or keeps_pinned_stations(old @board.tasks, @board.tasks)
 
   spec paces = pace.at_every_station(old @board)
   claim if action is :next_overrun and not paces.all(each => each.passes()) {
@@ -205,6 +209,8 @@ fn App.select_next_overrun(edit self) {
 }
 
 fn App.carry(edit self, direction: Direction) {
+  claim keeps_pinned_stations(old @board.tasks, @board.tasks)
+
   at = @selected() else panic("a task that's held is selected")
   match direction {
     :left => @carry_to_station(at, -1)

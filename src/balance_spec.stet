@@ -1,7 +1,7 @@
 // What a balance is, for claims to use, and the facts that let a search rule divisions out. Nothing
 // here is compiled.
-import ./board { Board, Division, Line, Task, has_tools, total_work }
-import ./pace { backlog }
+import ./board { Board, Cycle, Division, Line, Task, has_tools, is_divided, sent_to, total_work }
+import ./pace { backlog, station_work }
 
 pub spec fn is_balance(board: Board, cycle: Int, division: Division) -> Bool {
   breaks_no_rule(board, division) and every station in 0..board.line.stations.size {
@@ -61,6 +61,66 @@ pub spec fn latest_finish(works: [Int], cycle: Int) -> Int {
   last = works.last() else return 0
   earlier = works[..works.size - 1]
   max(latest_finish(earlier, cycle), backlog(earlier, cycle) + last)
+}
+
+// `is_balance` is no stricter than the board. If a division gives a board on which every station
+// passes, then it's a balance.
+pub proof fn a_passing_board_is_a_balance(
+  board: Board,
+  cycle: Cycle,
+  division: Division,
+  after: Board,
+) {
+  require is_divided(board, division, after), after.cycle == cycle
+  claim if pace.at_every_station(after).all(each => each.passes()) {
+    is_balance(board, cycle, division)
+  }
+
+  prove breaks_no_rule(board, division)
+  prove every station in 0..board.line.stations.size {
+    if pace.at_station(after, station).passes() {
+      keeps_up(board.line, station, cycle, load_at(board, all_placed(division), station))
+    }
+  } by {
+    prove every model in 0..board.line.models.size {
+      work_at(board.tasks, all_placed(division), station, model)
+        == station_work(after.tasks, station, model)
+    } by {
+      work_at_is_a_lanes_work(board.tasks, division, station, model)
+      order_changes_no_work(after.tasks, sent_to(board.tasks, division), station, model)
+    }
+
+    works = work_by_car(board.line, load_at(board, all_placed(division), station))
+    prove works == pace.work_by_car(after, station)
+    some_car_finishes_latest(works, cycle)
+  }
+}
+
+proof fn work_at_is_a_lanes_work(tasks: [Task], division: Division, station: Int, model: Int) {
+  require tasks.size <= division.size
+  claim work_at(tasks, all_placed(division), station, model)
+    == station_work(sent_to(tasks, division), station, model)
+
+  if tasks.size > 0 {
+    work_at_is_a_lanes_work(tasks[..tasks.size - 1], division, station, model)
+    sent = sent_to(tasks, division)
+    prove sent == sent_to(tasks[..tasks.size - 1], division) + [sent[tasks.size - 1]]
+  }
+}
+
+proof fn order_changes_no_work(a: [Task], b: [Task], station: Int, model: Int) {
+  require is_permutation(a, b)
+  claim station_work(a, station, model) == station_work(b, station, model)
+
+  permutation_filter(a, b, task => task.station == station)
+}
+
+proof fn some_car_finishes_latest(works: [Int], cycle: Int) {
+  claim latest_finish(works, cycle) == 0 or any car, work in works {
+    latest_finish(works, cycle) == backlog(works[..car], cycle) + work
+  }
+
+  if works.size > 0 { some_car_finishes_latest(works[..works.size - 1], cycle) }
 }
 
 proof fn less_work_ends_sooner(light: [Int], slow: Int, heavy: [Int], fast: Int) {

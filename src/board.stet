@@ -63,10 +63,15 @@ pub type Board { pub readonly line: Frozen<Line>, pub readonly tasks: List<Task>
   // A pinned task never changes station.
   claim every method { keeps_pinned_stations(old @tasks, @tasks) }
 
+// A task that's pinned on either side is at the same station on both.
 pub spec fn keeps_pinned_stations(before: [Task], after: [Task]) -> Bool {
-  every task in before {
+  obeys_pins(before, after) and obeys_pins(after, before)
+}
+
+spec fn obeys_pins(pinned: [Task], others: [Task]) -> Bool {
+  every task in pinned {
     if task.is_pinned {
-      any other in after { other.name == task.name and other.station == task.station }
+      any other in others { other.name == task.name and other.station == task.station }
     }
   }
 }
@@ -325,7 +330,14 @@ pub fn Board.divided(self, division: Division, cycle: Cycle) -> Board {
     placed.push(at_station(task, division[at]))
   }
 
+  prove placed == sent_to(@tasks, division)
   Board.new(@line.value, placed.sorted_by(task => task.station), cycle)
+}
+
+pub spec fn sent_to(tasks: [Task], division: Division) -> [Task] {
+  require tasks.size <= division.size
+
+  range_list(0, tasks.size).map(at => at_station(tasks[at], division[at]))
 }
 
 // A task that stays is shared, and not copied.
@@ -333,10 +345,12 @@ fn at_station(task: Task, station: Size) -> Task {
   if station == task.station { task } else { Frozen.of(TaskDetails { ..task.value, station }) }
 }
 
+// Each task arrives unchanged, and those at one station are in the order that they had.
 pub spec fn is_divided(before: Board, division: Division, after: Board) -> Bool {
   division.size == before.tasks.size
-    and after.tasks.size == before.tasks.size
+    and keeps_ties(after.tasks, sent_to(before.tasks, division), (a, b) => a.station < b.station)
     and has_same_work(before, after)
+    and keeps_pinned_stations(before.tasks, after.tasks)
     and every at, task in before.tasks {
       (if task.is_pinned { division[at] == task.station }) and any other in after.tasks {
         other.value == TaskDetails { ..task.value, station: division[at] }

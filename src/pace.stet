@@ -125,11 +125,11 @@ fn run_cars(works: [Int], cycle: Cycle, space: Int) -> List<Visit> {
   visits
 }
 
-spec fn station_work(tasks: [Task], station: Int, model: Int) -> Int {
+pub spec fn station_work(tasks: [Task], station: Int, model: Int) -> Int {
   total_work(tasks.filter(task => task.station == station), model)
 }
 
-spec fn work_by_car(board: Board, station: Int) -> [Int] {
+pub spec fn work_by_car(board: Board, station: Int) -> [Int] {
   board.line.sequence.map(model => station_work(board.tasks, station, model))
 }
 

@@ -30,12 +30,23 @@ pub fn Proposal.checked(
 pub data Move { task: Task, to: Size }
 
 pub fn Proposal.moves(self) -> List<Move> {
+  claim are_moves(@before.tasks, @division, result)
+
   var moves = List<Move>()
   for at, task in @before.tasks {
     if @division[at] != task.station { moves.push(Move { task, to: @division[at] }) }
   }
 
   moves
+}
+
+spec fn are_moves(tasks: [Task], division: Division, moves: [Move]) -> Bool {
+  require division.size == tasks.size
+
+  moves
+    == range_list(0, tasks.size)
+      .filter(at => division[at] != tasks[at].station)
+      .map(at => Move { task: tasks[at], to: division[at] })
 }
 
 // `verdict` is what the header would say.
