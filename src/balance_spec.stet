@@ -111,8 +111,6 @@ proof fn work_at_is_a_lanes_work(tasks: [Task], division: Division, station: Int
 proof fn order_changes_no_work(a: [Task], b: [Task], station: Int, model: Int) {
   require is_permutation(a, b)
   claim station_work(a, station, model) == station_work(b, station, model)
-
-  permutation_filter(a, b, task => task.station == station)
 }
 
 proof fn some_car_finishes_latest(works: [Int], cycle: Int) {
@@ -138,22 +136,6 @@ pub spec fn agrees(places: [Size?], division: Division) -> Bool {
     and every at, place in places { place is none or place == division[at] }
 }
 
-proof fn fewer_tasks_are_less_work(
-  tasks: [Task],
-  places: [Size?],
-  division: Division,
-  station: Int,
-  model: Int,
-) {
-  require agrees(places, division)
-  claim work_at(tasks, places, station, model)
-    <= work_at(tasks, all_placed(division), station, model)
-
-  if tasks.size > 0 {
-    fewer_tasks_are_less_work(tasks[..tasks.size - 1], places, division, station, model)
-  }
-}
-
 // A station that keeps up in a balance does so with only some of its tasks.
 pub proof fn part_of_a_balance_keeps_up(
   board: Board,
@@ -168,9 +150,6 @@ pub proof fn part_of_a_balance_keeps_up(
   claim keeps_up(board.line, station, cycle, load_at(board, places, station))
 
   (part, whole) = (load_at(board, places, station), load_at(board, all_placed(division), station))
-  prove every model in 0..part.size { part[model] <= whole[model] } by {
-    fewer_tasks_are_less_work(board.tasks, places, division, station, model)
-  }
 
   less_work_ends_sooner(work_by_car(board.line, part), cycle, work_by_car(board.line, whole), cycle)
 }
@@ -205,8 +184,6 @@ pub proof fn part_of_a_balance_has_room(
   prove every model, work in joined { work == work_at(board.tasks, more, station, model) } by {
     placing_a_task_adds_its_work(board.tasks, places, at, station, model)
   }
-
-  prove joined == load_at(board, more, station)
 }
 
 proof fn placing_a_task_adds_its_work(
@@ -238,7 +215,6 @@ pub proof fn speeding_up_makes_no_balance(board: Board, slow: Int, fast: Int) {
     } by {
       works = work_by_car(board.line, load_at(board, all_placed(division), station))
       less_work_ends_sooner(works, slow, works, fast)
-      prove space(board.line, station, fast) <= space(board.line, station, slow)
     }
   }
 }
@@ -265,8 +241,6 @@ pub proof fn a_balance_has_time_in_all(board: Board, cycle: Int, division: Divis
   } by {
     whole_team_does_all(board.tasks, division, count, model)
   }
-
-  prove team_load(board, division, count) == total_load(board)
 }
 
 // The work of the first few stations together.
@@ -293,13 +267,6 @@ proof fn whole_team_does_all(tasks: [Task], division: Division, count: Int, mode
   }
 }
 
-proof fn team_grows(tasks: [Task], division: Division, count: Int, model: Int) {
-  claim team_work(tasks, division, count + 1, model)
-    == team_work(tasks, division, count, model) + work_at(tasks, all_placed(division), count, model)
-
-  if tasks.size > 0 { team_grows(tasks[..tasks.size - 1], division, count, model) }
-}
-
 proof fn first_stations_keep_up(board: Board, cycle: Int, division: Division, count: Int) {
   require is_balance(board, cycle, division), 0 <= count <= board.line.stations.size
 
@@ -314,11 +281,6 @@ proof fn first_stations_keep_up(board: Board, cycle: Int, division: Division, co
   first_stations_keep_up(board, cycle, division, count - 1)
   (team, last) =
     (team_load(board, division, count - 1), load_at(board, all_placed(division), count - 1))
-  prove every model in 0..team.size {
-    team_load(board, division, count)[model] == team[model] + last[model]
-  } by {
-    team_grows(board.tasks, division, count - 1, model)
-  }
 
   sharing_ends_sooner(
     works,

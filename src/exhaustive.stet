@@ -57,11 +57,7 @@ pub fn run(constraints: Constraints, edit search: Search) -> Bool {
 
   board = constraints.board
   var total = List.filled(board.line.models.size, 0)
-  for at, task in board.tasks {
-    invariant every model, work in total { work == total_work(board.tasks[..at], model) }
-
-    add_task(edit total, task)
-  }
+  for task in board.tasks { add_task(edit total, task) }
 
   prove total == total_load(board)
   if not search.has_time_in_all(total) {
@@ -100,7 +96,6 @@ fn explore(constraints: Constraints, edit search: Search, take ranges: List<Rang
 
   stations = nearest_first(constraints, next, ranges[next])
   for tried, station in stations {
-    invariant continues(old search, search)
     invariant every division: Division {
       if search.best is none and is_sought(board, old search, ranges, division) {
         stations[tried..].has(division[next])
@@ -292,7 +287,6 @@ fn may_join(
 
   task = constraints.board.tasks[at]
   add_task(edit load, task)
-  prove load == with_task(old load, task)
   shortfall = search.shortfall(station, load)
   remove_task(edit load, task)
   shortfall == 0

@@ -125,6 +125,7 @@ fn run_cars(line: Line, load: [Int], cycle: Int) -> Trial {
   spec works = work_by_car(line, load)
   var latest_finish = 0, left_over = 0
   for car, model in line.sequence {
+    // Both are right for the cars so far.
     invariant latest_finish == balance_spec.latest_finish(works[..car], cycle)
     invariant left_over == pace.backlog(works[..car], cycle)
 
