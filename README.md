@@ -64,15 +64,22 @@ Stations are listed in the order of the line, and tasks in the order they're don
 **Placing tasks** (src/board.stet), on every board and after every move:
 - Every prerequisite is on the board, at an earlier station than its task or earlier at the same one.
 - Every tool that a task needs is a hand tool, or is fixed at its station.
-- A new board, a move or a swap of two neighbors is refused exactly if it would break one of those two rules. A refusal leaves the board as it was.
+- A pinned task never changes station.
+- A new board, a move or a swap of two neighbors is refused exactly if it would break one of those three rules. A refusal leaves the board as it was.
 - Moving or reordering tasks never changes a model's total work.
 - Two boards with the same line, speed and lanes are the same board, whatever moves led to them. The work sheets are made from the board alone.
 
 **The supervisor's actions** (src/app.stet). Which key starts each one is only tested.
 - Carrying a task left or right takes it to the nearest station on that side where it breaks no rule. If there's none, the board stays as it was. Carrying it up or down swaps it with its neighbor, unless one needs the other.
-- Until the plan is reloaded, only carrying, a change of speed and undo change the board, and none of them changes a model's total work.
+- Until the plan is reloaded, only carrying, pinning, a change of speed, accepting a proposal and undo change the board, and none of them changes a model's total work. No change moves a pinned task.
+- Pinning or unpinning changes only the selected task's pin.
 - Undo brings back the board from before the latest change.
 - Going to the next overrun lands on one, if there is any. The order of the visits is only tested.
+
+**Proposals** (src/proposal.stet, src/balancing.stet and src/balance_spec.stet). These proofs stop at the search's answer. Getting it to the screen, and its words there, are only tested.
+- The search answers that no balance exists only if none does, given the pins. For `b` that's at this speed, and for `f` it's at any.
+- Unless `f` says that it stopped early, no shorter cycle has a balance.
+- Accepting a proposal for the board that's shown gives exactly the proposal's board. That has the same tasks, and the listed moves are exactly the ones that change station, in their present order. Within each station, tasks keep the order that they had along the line.
 
 **Keeping up** (src/pace.stet):
 - The stations' work adds up to each model's total.
@@ -88,7 +95,7 @@ Stations are listed in the order of the line, and tasks in the order they're don
 - The cars to watch are exactly those with a late start, a carry-over or an overrun, and each one's row has its numbers in the right order.
 
 **Plans and files** (src/plan.stet, src/plan_file.stet and src/main.stet). These proofs stop at the JSON library and the calls that write a file.
-- A board that's opened has its plan's speed, sequence, stations, tasks and times, and the plan that's made from a board has the board's.
+- A board that's opened has its plan's speed, sequence, stations, tasks, times and pins, and the plan that's made from a board has the board's.
 - No plan that opens has one worker at two stations, and that check refuses no other plan.
 - A save writes the board's plan, and refuses a file that holds anything but what this program remembers reading or writing there. A board whose save failed isn't taken as saved.
 - `r` replaces a board that differs from the one it remembers loading only after writing that board's plan, by a call that refuses a name that's taken. A reload that fails leaves the board as it was. The copy's name, and which board is remembered on opening, are only tested.
@@ -96,6 +103,9 @@ Stations are listed in the order of the line, and tasks in the order they're don
 
 ## What's only tested
 - The text of the work sheets, the numbers on the screen, what the keys do to the board, and which plans open. These are compared with a plain model (src/plain_line.tests), on generated lines of up to 5 stations and 40 cars.
+- That a proposal has no station ending behind if that's possible, and then the fewest moves, and that `f` gives what `b` would at its speed. These are compared with every division of generated lines of up to 8 tasks and 4 stations.
+- That neither key stops early on those lines or on the example, and that both give a useful answer in time on 18 and 300 stations.
+- That saving, Esc and `q` don't wait for a search, and that the answer to one that was canceled is never shown.
 - That a saved plan reads back as the same board, so that `p` and `--print` give the same sheets, and that `p` warns if the plan has been changed elsewhere.
 - That a plan survives a failing disk, a kill, a power cut, and several boards saving at once, and that a change is saved soon, before Ctrl-Z and at exit.
 - That `r`'s copy opens as the board that was shown, and takes the lowest free name, and that it survives a power cut and several boards reloading at once.
@@ -108,6 +118,7 @@ Stations are listed in the order of the line, and tasks in the order they're don
 
 ## What's checked at run time
 - A plan's names, ranges and rules are checked when it's opened.
+- Every proposal is checked before it's shown: every station passes, no rule is broken and no pinned task moves. It's proved that none gets past that check. If a search fails it or crashes, the board stays open, and says that the search gave up.
 - The proofs cover calls that return, and don't rule out a crash. Arithmetic and indexes that aren't proved safe are checked as they run.
 - Each save checks the file for someone else's change. Open boards take turns, but an editor doesn't, so an edit that's saved in the instant before the new plan takes its place would be lost.
 - On a disk that has no hard links and can't rename without replacing, as some shared folders can't, `r` looks for a free name and then takes it. A file that another program gave that very name in between would be replaced.

@@ -5,7 +5,7 @@ import ./board { Board, Cycle }
 import ./constraints { Constraints }
 import ./exhaustive
 import ./proposal { Proposal }
-import ./search { Goal, Search, continues }
+import ./search { Goal, Search }
 
 pub type Question = balance | fastest
 

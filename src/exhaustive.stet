@@ -1,10 +1,10 @@
 // Goes through every division, except those that it can rule out. So if it finishes, the search has
 // the balance with the fewest moves, or there is none.
 import ./balance_spec {
-  a_balance_has_time_in_all, has_no_balance, is_balance, could_join, part_of_a_balance_keeps_up,
-  part_of_a_balance_has_room, with_task, total_load,
+  a_balance_has_time_in_all, could_join, has_no_balance, is_balance, part_of_a_balance_has_room,
+  part_of_a_balance_keeps_up, total_load,
 }
-import ./board { Board, Division, Task, total_work }
+import ./board { Board, Division, Task }
 import ./constraints { Constraints, Load, add_task, are_loads, remove_task }
 import ./search { Search, continues }
 
@@ -23,7 +23,8 @@ spec fn is_within(ranges: [Range], division: Division) -> Bool {
   ranges.size == division.size and every at, range in ranges { range.has(division[at]) }
 }
 
-// The search mustn't rule this division out.
+// The search mustn't rule this division out. Only a search for `passing` ever says that there's no
+// balance, so the claims here are about that goal.
 spec fn is_sought(board: Board, search: Search, ranges: [Range], division: Division) -> Bool {
   search.goal is :passing
     and search.line == board.line
