@@ -1,7 +1,7 @@
 # Notes
 
 ## Open questions
-- **On a slow computer, which gives way: the ten seconds, or the same proposal for the same board?** A search stops after a fixed amount of work, and not by the clock. So the proposal is always the same, but a much slower computer takes longer.
+- **What should `<` and `>` do if one of the tasks is pinned, or needs a fixed tool that the neighbor lacks?** Handing it over would break rule 13 or 2. So the whole handover is refused, and the notice names the first such task. Handing over only the others would leave work at a station whose worker is absent. In the example, fixed tools stop Roof, Cockpit, Glass and Seats from handing over their work.
 
 ## Rules that must always hold
 1. A task never comes before its prerequisites, whether at an earlier station or earlier at the same one.
@@ -17,8 +17,10 @@
 11. Accepting a proposal gives exactly the board that it described, where every station passes and no rule is broken. Until then, nothing changes.
 12. It says that no balance exists only if none does.
 13. A pinned task never changes station.
-14. The same board always gets the same proposal.
+14. The same board always gets the same proposal, however slow the computer is.
 15. The program changes no file but the plan, the work sheets and the reload's copies.
+16. One `u` after a handover brings back exactly the board from before it.
+17. A handover changes only those two stations' lanes, and no task is lost or done twice.
 
 ## Other rules
 - A task that's carried down the line is done first at its new station, and one that's carried up the line is done last. It skips stations that lack its fixed tools. Each step is a change, and Esc puts a task down where it is.
@@ -47,3 +49,4 @@
 - While it's searching, Esc or a reload that replaces the board ends the search. `p` and `q` work, saves go on, and other keys are ignored, so Enter can't accept what she hasn't seen.
 - An answer with nothing to accept is a notice on the board, and not a page. That includes `f` on a board that's already what it would propose, and on a line with no balance at any cycle up to 86,400 s.
 - Hints that don't fit are left out, from the right, except for the last two.
+- A handover that's refused leaves a held task held, as a refused carry does. If the station has neither tasks nor a neighbor on that side, the notice says that it has no tasks.

@@ -30,7 +30,7 @@ The header is red if any station overruns. It's yellow if all pass but some end 
 
 A *balance* is a division of the tasks that breaks no rule, and in which every station passes. `b` prefers one in which no station ends behind, and then the fewest tasks changing station. It never moves a pinned task. The proposal lists the moves, and nothing changes until Enter accepts it, as one change that `u` undoes. Esc discards it, or cancels the search.
 
-A search stops after a fixed amount of work, so the same board always gets the same answer. With 300 stations, 4,500 tasks and 2,000 cars, `b` takes about 2.5 s and `f` about 4. One that stops early says that a better proposal may exist, or that it gave up.
+A search stops after a fixed amount of work, so the same board always gets the same proposal, even if that takes more than ten seconds on a slow computer. With 300 stations, 4,500 tasks and 2,000 cars, `b` takes about 2.5 s and `f` about 4. One that stops early says that a better proposal may exist, or that it gave up.
 
 A reload can't be undone. So if the board differs from the one that was opened or last reloaded, `r` first keeps it, with any unsaved changes, as a plan of its own, in the folder where the program was started. For plans/plan.json that's plan.json.before-reload-1, or the lowest number whose name is free, and the notice names it. If the copy can't be written, `r` says why, and the board and its undo history stay. Quitting keeps no copy, so moves that an editor has saved over are gone if you quit without pressing `r`.
 
