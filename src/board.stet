@@ -277,6 +277,42 @@ pub fn Board.move_task(edit self, at: Size, to: Size) -> Size {
   new_at
 }
 
+// Gives all of a station's tasks to its neighbor. A car still meets the tasks in the same order, so
+// each keeps its position in `tasks`, and no prerequisite can be in the way.
+pub fn Board.hand_over(edit self, from: Size, to: Size) {
+  require to < @line.stations.size, to == from + 1 or to == from - 1
+  claim succeeds == may_hand_over(old self, from, to)
+  claim if fails { self == old self }
+  claim if succeeds { is_handed_over(old self, from, to, self) }
+
+  for task in @tasks {
+    if task.station != from { continue }
+    @line.check_pin(task, to)
+    @line.check_tools(task, to)
+  }
+
+  @tasks = @tasks.map(task => if task.station == from { at_station(task, to) } else { task })
+}
+
+pub spec fn may_hand_over(board: Board, from: Int, to: Int) -> Bool {
+  every task in board.tasks {
+    if task.station == from { not task.is_pinned and has_tools(board.line, task, to) }
+  }
+}
+
+// Nothing changes but the station of the tasks that were at `from`.
+pub spec fn is_handed_over(before: Board, from: Size, to: Size, after: Board) -> Bool {
+  after.line == before.line
+    and after.cycle == before.cycle
+    and after.tasks.size == before.tasks.size
+    and every at, task in before.tasks {
+      after.tasks[at].value == TaskDetails {
+        ..task.value,
+        station: if task.station == from { to } else { task.station },
+      }
+    }
+}
+
 pub spec fn is_swapped(before: [Task], first: Size, second: Size, after: [Task]) -> Bool {
   first < before.size
     and second < before.size

@@ -1,4 +1,5 @@
-import ./fixtures { layout, small_board }
+import ./fixtures { layout, small_board, small_plan }
+import ./plan
 
 fn Board.position(self, name: Str) -> Size {
   @tasks.find_where(task => task.name == name) else panic("there's no such task")
@@ -46,9 +47,39 @@ test "a pinned task can't change station until it's unpinned, but its turn can c
   expect layout(board) == "Harness Hinge | Speaker Window | Panel Badge"
 }
 
+test "a station's tasks go before the next one's, or after those of the one before" {
+  (to, expected) = each(
+    (0, "Harness Hinge Speaker Window |  | Panel Badge"),
+    (2, "Harness Hinge |  | Speaker Window Panel Badge"),
+  )
+
+  var board = small_board()
+  board.send("Speaker", 1)
+  board.hand_over(1, to)
+  expect layout(board) == expected
+}
+
+test "one task's fixed tool or pin stops a whole handover" {
+  var board = small_board()
+  expect board.hand_over(0, 1) fails BrokenRule.missing_tool("Hinge", "Lift", "Glass")
+  expect board == small_board()
+
+  board.send("Hinge", 2)
+  board.toggle_pin(board.position("Speaker"))
+  expect board.hand_over(0, 1) fails BrokenRule.pinned("Speaker", "Wiring")
+  expect layout(board) == "Harness Speaker | Window | Hinge Panel Badge"
+}
+
+test "a neighbor that has the fixed tools takes the work, even if its own is pinned" {
+  var board = plan.parse(small_plan.replace(`"Raúl",`, `"Raúl", "fixed_tools": ["Lift"],`))
+  board.toggle_pin(board.position("Window"))
+  board.hand_over(0, 1)
+  expect layout(board) == " | Harness Speaker Hinge Window | Panel Badge"
+}
+
 type SomeTask = Int where 0 <= it < 6
 type SomeStation = Int where 0 <= it < 3
-type Step = move(SomeTask, SomeStation) | delay(SomeTask)
+type Step = move(SomeTask, SomeStation) | delay(SomeTask) | hand_over(SomeStation, SomeStation)
 
 test "after any moves, a walk down the lanes builds a whole car in order" (steps: List<Step>) {
   var board = small_board()
@@ -60,6 +91,9 @@ test "after any moves, a walk down the lanes builds a whole car in order" (steps
       :delay(at) => if board.lane(board.tasks[at].station).first_where(other => other > at)
           is some(next) {
         board.swap_tasks(at, next) catch _ {}
+      }
+      :hand_over(from, to) => if (to - from).abs() == 1 {
+        board.hand_over(from, to) catch _ {}
       }
     }
 
