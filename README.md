@@ -17,6 +17,7 @@ The header is red if any station overruns. It's yellow if all pass but some end 
 | arrows | Select a task |
 | Space or Enter | Pick it up, or put it down. While it's held, ← → move it to another station, and ↑ ↓ change its turn |
 | `k` | Pin it to its station, or unpin it. A pinned task is marked ◆, and only its turn can change |
+| `<` `>` | Hand all of the station's tasks to the one before it, or to the next one |
 | `,` `.` `n` | Select the previous car, the next car, or the next overrun |
 | `+` `-` | Speed the line up or slow it down, by a second a car |
 | `b` | Propose a balance for this speed |
@@ -27,6 +28,8 @@ The header is red if any station overruns. It's yellow if all pass but some end 
 | `p` | Write all the sheets to work-sheets.txt, or to the file given with `--sheets FILE` |
 | `r` | Reload the plan, after it has been edited elsewhere |
 | `?` `q` | Explain the marks on the screen, or quit |
+
+A *handover*, by `<` or `>`, is for when a worker is absent. The tasks keep their order, and are done before the neighbor's own if they go down the line, or after them if they go up it. It's one change, which `u` undoes. The speed stays as it is, so slow the line if the neighbor now overruns. The emptied station keeps its worker and its work sheet, and `b` and `f` may give it tasks again. If one of the tasks is pinned, or needs a fixed tool that the neighbor lacks, nothing is handed over, and a notice names that task.
 
 A *balance* is a division of the tasks that breaks no rule, and in which every station passes. `b` prefers one in which no station ends behind, and then the fewest tasks changing station. It never moves a pinned task. The proposal lists the moves, and nothing changes until Enter accepts it, as one change that `u` undoes. Esc discards it, or cancels the search.
 

@@ -6,12 +6,12 @@ import ./board {
 }
 import ./pace
 import ./proposal { Proposal }
-import ./wording
+import ./wording { staffed }
 
 pub type Direction = left | right | up | down
 
 // 1 is down the line, and -1 is up it.
-type Step = Int where it == 1 or it == -1
+pub type Step = Int where it == 1 or it == -1
 
 pub type Screen = board | details | sheet | help | searching(Question) | proposal(Proposal)
 
@@ -21,6 +21,7 @@ pub type Action =
   | pick_up
   | put_down
   | toggle_pin
+  | hand_over(Step)
   | previous_car
   | next_car
   | next_overrun
@@ -74,13 +75,14 @@ pub fn App.apply(edit self, action: Action) {
     paces[@station].visits[@car].overrun > 0
   }
 
-  // Apart from an undo or a proposal, only carrying moves a task, and only + and - change the
-  // speed.
+  // Apart from an undo or a proposal, only carrying or a handover moves a task, and only + and -
+  // change the speed.
   claim match action {
     :undo => true
     :accept if old @screen is :proposal(shown) and shown.before == old @board =>
       @board == shown.after
     :go(_) if old @is_holding => @board.cycle == old @board.cycle
+    :hand_over(_) => @board.cycle == old @board.cycle
     :toggle_pin if (old self).selected() is some(at) =>
       is_pin_toggled(old @board.tasks, at, @board.tasks) and @board.cycle == old @board.cycle
     :speed_up => @board.tasks == old @board.tasks and @board.cycle == max(old @board.cycle - 1, 1)
@@ -108,6 +110,7 @@ pub fn App.apply(edit self, action: Action) {
     :pick_up => @is_holding = @selected() is not none
     :put_down => @is_holding = false
     :toggle_pin => if @selected() is some(at) { @board.toggle_pin(at) }
+    :hand_over(step) => @hand_over(step)
     :previous_car => if @car > 0 { @car -= 1 }
     :next_car => if @car + 1 < @board.line.sequence.size { @car += 1 }
     :next_overrun => @select_next_overrun()
@@ -178,6 +181,11 @@ fn App.select_near(edit self, station: Int, row: Int) {
   @row = row.clamp(0, max(@board.lane(@station).size - 1, 0))
 }
 
+fn App.select_task(edit self, at: Size) {
+  @station = @board.tasks[at].station
+  @row = @board.lane(@station).find(at) else panic("a task is in its station's lane")
+}
+
 fn App.select_next(edit self, direction: Direction) {
   match direction {
     :left => @select_near(@station - 1, @row)
@@ -208,6 +216,31 @@ fn App.select_next_overrun(edit self) {
   @car = car
 }
 
+fn App.hand_over(edit self, step: Step) {
+  stations = @board.line.stations
+  giver = staffed(stations[@station])
+  at = @selected() else {
+    @notice = :refusal("{giver} has no tasks.")
+    return
+  }
+
+  to = @station + step
+  neighbor = stations.get(to).map(staffed) else {
+    @notice = :refusal("There's no station {if step > 0 { "after" } else { "before" }} {giver}.")
+    return
+  }
+
+  count = @board.lane(@station).size.with_noun("task", "tasks")
+  @board.hand_over(@station, to) catch broken {
+    @notice = :refusal("Nothing was handed over: {broken.message()}.")
+    return
+  }
+
+  @is_holding = false
+  @select_task(at)
+  @notice = :info("Handed {count} from {giver} to {neighbor}.")
+}
+
 fn App.carry(edit self, direction: Direction) {
   claim keeps_pinned_stations(old @board.tasks, @board.tasks)
 
@@ -232,9 +265,7 @@ fn App.carry_to_row(edit self, at: Size, row: Int) {
 
 fn App.carry_to_station(edit self, at: Size, step: Step) {
   to = station_to_try(@board, at, step) else return
-  new_at = @board.move_task(at, to)
-  @station = to
-  @row = @board.lane(to).find(new_at) else panic("a task is in its station's lane")
+  @select_task(@board.move_task(at, to))
 }
 
 // Returns the next station that has the task's fixed tools, however far away that is. If there's no

@@ -8,17 +8,19 @@ import ./plan
 import ./sheets
 import ./view
 
-table Key | typed: Str {
-  left    | left
-  right   | right
-  up      | up
-  down    | down
-  space   | " "
-  enter   | "\r"
-  faster  | "+"
-  slower  | "-"
-  undo    | "u"
-  pin     | "k"
+table Key   | typed: Str {
+  left      | left
+  right     | right
+  up        | up
+  down      | down
+  space     | " "
+  enter     | "\r"
+  faster    | "+"
+  slower    | "-"
+  undo      | "u"
+  pin       | "k"
+  hand_up   | "<"
+  hand_down | ">"
 }
 
 data PlainState { line: PlainLine, station: Int = 0, row: Int = 0 }
@@ -46,6 +48,8 @@ fn PlainApp.press(edit self, key: Key) {
 
       @change(changed, station, row)
     }
+    :hand_up => @hand_over(station - 1)
+    :hand_down => @hand_over(station + 1)
     :undo => if @past.pop() is some(last) { (@now, @is_holding) = (last, false) }
   }
 }
@@ -77,6 +81,21 @@ fn PlainApp.reorder(edit self, row: Int) {
   if not 0 <= row < @now.line.stations[@now.station].tasks.size { return }
   moved = @now.line.moved((@now.station, @now.row), (@now.station, row))
   if moved.keeps_rules() { @change(moved, @now.station, row) }
+}
+
+fn PlainApp.hand_over(edit self, to: Int) {
+  PlainState { line, station, row } = copy @now
+  handed = line.stations[station].tasks
+  own = line.stations.get(to)?.tasks else return
+  if handed.is_empty() { return }
+
+  var changed = copy line
+  changed.stations[station].tasks.clear()
+  changed.stations[to].tasks = if to > station { handed + own } else { own + handed }
+  if not changed.keeps_rules() or not changed.keeps_pins() { return }
+
+  @change(changed, to, if to > station { row } else { own.size + row })
+  @is_holding = false
 }
 
 test "any keys do what they do to a plain line, and the saved plan gives the same sheets" (

@@ -1,7 +1,7 @@
 // A balance that's put to the supervisor. It's checked here, so a search needn't be trusted.
-import ./board { Board, Cycle, Division, Station, Task, is_divided }
+import ./board { Board, Cycle, Division, Task, is_divided }
 import ./pace
-import ./wording
+import ./wording { staffed }
 
 pub type Proposal {
   pub readonly before: Board,
@@ -67,8 +67,4 @@ pub fn Proposal.page(self, verdict: Str) -> Text {
   }
 
   text
-}
-
-fn staffed(station: Station) -> Text {
-  if station.worker is some(worker) { "{station.name} ({worker})" } else { station.name }
 }

@@ -17,6 +17,8 @@ const board_keys: List<(tui.Key, Action)> = [
   (:down, :go(:down)),
   (:escape, :put_down),
   (:char('k'), :toggle_pin),
+  (:char('<'), :hand_over(-1)),
+  (:char('>'), :hand_over(1)),
   (:char(','), :previous_car),
   (:char('.'), :next_car),
   (:char('n'), :next_overrun),

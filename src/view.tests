@@ -254,6 +254,12 @@ test "the hints keep b, ? and q at 80 columns, and the help and a wide screen ha
   expect help_page.contains("b f Propose a balance") and help_page.contains("k Pin it")
 }
 
+test "the help lists < and >, and the hints don't" {
+  expect single_spaced(screen_after("?")).contains("< > Hand the station's tasks")
+  hints = copy after_typing("", (200, 24)).1.lines()[23]
+  expect not hints.has('<') and not hints.has('>')
+}
+
 test "? explains the keys and the marks" {
   expect screen_after("?").contains("Go to the next overrun") and screen_after("?").contains("21!")
   expect screen_after("??") == screen_after("")

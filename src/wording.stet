@@ -1,8 +1,12 @@
 // Phrases that the screen and the work sheets share.
-import ./board { Cycle, Task }
+import ./board { Cycle, Station, Task }
 
 pub fn line_speed(cycle: Cycle) -> Text {
   "a car every {cycle} s, {(3600.0 / F64(cycle)).to_fixed(1)} an hour"
+}
+
+pub fn staffed(station: Station) -> Text {
+  if station.worker is some(worker) { "{station.name} ({worker})" } else { station.name }
 }
 
 // Lists tasks, each with the number of its station.
