@@ -38,6 +38,7 @@ test "a thousand changes of any kind fit in memory" {
     [:go(:right), :go(:left)],
     [:go(:down), :go(:up)],
     [:speed_up, :slow_down],
+    [:hand_over(1), :hand_over(-1)],
     [:go(:right), :undo, :pick_up, :go(:down), :go(:up)],
   )
 

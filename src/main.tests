@@ -7,7 +7,8 @@ import server/scenarios {
 }
 import ./board
 import ./fixtures {
-  down, example, example_with_pins, layout, one_model_plan, right, small_plan, station_with,
+  down, example, example_with_pins, layout, one_model_plan, right, single_spaced, small_plan,
+  station_with,
 }
 
 fn screen(app: HostProcess) -> Text {
@@ -313,6 +314,39 @@ test "a reload discards a proposal only if it replaces the board" with scenarios
     expect screen(app).contains("every 62 s") and screen(app).contains("1 Wiring")
     expect not screen(app).contains("◆") and read_file("plans/{copy_name(1)}") is none
     expect kept_board(1) == plan.parse(example_with_pins(["Body plugs"]))
+  })
+}
+
+test "a handover is saved, and the emptied station keeps its worker and its sheet" with scenarios {
+  scenarios.run(main, autostart: false, () => {
+    write_file("plan.json", example)
+    app = open_board()
+    seat_belts = "{right.repeat(3)}{down}{down}"
+    press(app, "{seat_belts}<", "Handed 5 tasks from Floor (Joaquín) to Cockpit (Ximena).")
+    expect screen(app).contains("Seat belts: Base 14 s")
+    wait(1s)
+    expect layout(saved_board()).contains(
+      "| Pedal box Dashboard Radio Head-up display"
+        + " Amplifier Carpet Seat belts Console Trunk liner |  |"
+    )
+
+    expect exit_code_after(app, "pq") == 0
+    printed = run_command("plan.json --print").stdout
+    expect read_file("work-sheets.txt") == printed
+    pages = printed.split('\x0c').map(single_spaced)
+    expect pages[2].contains("Total 88 101 127") and pages[3].contains("Worker: Joaquín")
+    expect pages[3].contains("Base Mid Lux Total 0 0 0 PASSES")
+  })
+}
+
+test "a handover that's refused leaves nothing to undo, and the plan as it was" with scenarios {
+  scenarios.run(main, autostart: false, () => {
+    write_file("plan.json", example)
+    app = open_board()
+    press(app, "<", "There's no station before Wiring")
+    press(app, "{right}>", "Nothing was handed over")
+    press(app, "u", "There's nothing to undo.")
+    expect exit_code_after(app, "q") == 0 and read_file("plan.json") == example
   })
 }
 

@@ -124,6 +124,21 @@ test "a search that stops early says so, and doesn't say that there's no balance
   expect after_typing(behind, "b", steps: 1).1.ends_with("a better one may exist.")
 }
 
+test "a proposal ignores < and >, and can still be accepted" {
+  keys = "b{each("<", ">")}"
+  expect after_typing(example, keys) == after_typing(example, "b")
+  expect screen_after(example, keys).contains("Proposal: 2 moves")
+
+  (app, screen) = after_typing(example, "{keys}\r")
+  expect app.board == after_typing(example, "b\r").0.board
+  expect app.board.lane(0).size == 5 and screen.contains("✓ Every station passes")
+}
+
+test "b and f may give tasks to a station that has handed its own over" {
+  (app, screen) = after_typing(example, ">{each("b", "f")}\r")
+  expect not app.board.lane(0).is_empty() and screen.contains("✓ Every station passes")
+}
+
 test "a proposal wraps and scrolls" {
   pinned = example_with_pins(["Trunk liner"])
   last_move = "Seat belts from Floor (Joaquín) to Seats (Mateo), with the Torque wrench"

@@ -148,6 +148,17 @@ check_sheets(fastest, sheets)
 assert fastest["cycle_seconds"] < 60 and sheets.count("PASSES") == STATIONS
 assert all_tasks(fastest) == all_tasks(before)
 
+# Hand the work down the whole line, until one station has it all, and then back by one station.
+with open("handed.json", "w") as file:
+    json.dump(before, file)
+type_keys(b">" * STATIONS + b"<<uq", "handed.json")
+
+with open("handed.json") as file:
+    handed = json.load(file)
+assert [task["name"] for task in handed["stations"][-2]["tasks"]] == list(all_tasks(before))
+assert sum(len(station["tasks"]) for station in handed["stations"]) == STATIONS * TASKS_EACH
+assert all_tasks(handed) == all_tasks(before)
+
 # Reload a plan that's outside the working folder, where links have taken two names for its copy.
 os.mkdir("elsewhere")
 os.chdir("elsewhere")
