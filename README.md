@@ -69,14 +69,16 @@ Stations are listed in the order of the line, and tasks in the order they're don
 - Every tool that a task needs is a hand tool, or is fixed at its station.
 - A pinned task never changes station.
 - A new board, a move or a swap of two neighbors is refused exactly if it would break one of those three rules. A refusal leaves the board as it was.
+- A handover is refused exactly if one of its tasks is pinned, or needs a fixed tool that the neighbor lacks, and then the board stays as it was. Otherwise it empties the station, and the neighbor has both lanes' tasks, once each and in the line's order. No other lane changes, and nor does the speed.
 - Moving or reordering tasks never changes a model's total work.
 - Two boards with the same line, speed and lanes are the same board, whatever moves led to them. The work sheets are made from the board alone.
 
 **The supervisor's actions** (src/app.stet). Which key starts each one is only tested.
 - Carrying a task left or right takes it to the nearest station on that side where it breaks no rule. If there's none, the board stays as it was. Carrying it up or down swaps it with its neighbor, unless one needs the other.
-- Until the plan is reloaded, only carrying, pinning, a change of speed, accepting a proposal and undo change the board, and none of them changes a model's total work. No change moves a pinned task.
+- A handover gives the selected station's tasks to its neighbor on that side, keeps the same task selected, and puts it down. If there are no tasks or no neighbor, or it's refused, the board stays as it was. The notices' words are only tested.
+- Until the plan is reloaded, only carrying, a handover, pinning, a change of speed, accepting a proposal and undo change the board, and none of them changes a model's total work. No change moves a pinned task.
 - Pinning or unpinning changes only the selected task's pin.
-- Undo brings back the board from before the latest change.
+- Undo brings back the board from before the latest change, and a handover is one change.
 - Going to the next overrun lands on one, if there is any. The order of the visits is only tested.
 
 **Proposals** (src/proposal.stet, src/balancing.stet and src/balance_spec.stet). These proofs stop at the search's answer. Getting it to the screen, and its words there, are only tested.
@@ -112,7 +114,7 @@ Stations are listed in the order of the line, and tasks in the order they're don
 - That a saved plan reads back as the same board, so that `p` and `--print` give the same sheets, and that `p` warns if the plan has been changed elsewhere.
 - That a plan survives a failing disk, a kill, a power cut, and several boards saving at once, and that a change is saved soon, before Ctrl-Z and at exit.
 - That `r`'s copy opens as the board that was shown, and takes the lowest free name, and that it survives a power cut and several boards reloading at once.
-- That a thousand changes to a line of 900 tasks fit in about 16 MB.
+- That a thousand changes to a line of 900 tasks fit in about 16 MB, with handovers of up to 30 tasks. Larger ones take more, since undo keeps a copy of each task that moved.
 - That at 80 columns, with names of up to 30 letters, a sheet's times stay under their models, the chart tells the models apart, and a car's explanation has all its numbers.
 - That `d` shows every letter of a task's details, with names of up to 230 letters and on screens as small as 30 by 6.
 - Scrolling, the gauge's bar, a lane's marks and the wording of refusals, by examples.

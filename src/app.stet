@@ -1,8 +1,8 @@
 // The state of the interface, and what the supervisor can do to it. There are no ports here.
 import ./balancing { Answer, Question }
 import ./board {
-  Board, Cycle, has_same_work, has_tools, is_moved, is_pin_toggled, is_swapped,
-  keeps_pinned_stations, may_move,
+  Board, Cycle, has_same_work, has_tools, is_handed_over, is_moved, is_pin_toggled, is_swapped,
+  keeps_pinned_stations, may_hand_over, may_move,
 }
 import ./pace
 import ./proposal { Proposal }
@@ -82,7 +82,7 @@ pub fn App.apply(edit self, action: Action) {
     :accept if old @screen is :proposal(shown) and shown.before == old @board =>
       @board == shown.after
     :go(_) if old @is_holding => @board.cycle == old @board.cycle
-    :hand_over(_) => @board.cycle == old @board.cycle
+    :hand_over(step) => is_lane_handed_over(old self, self, step)
     :toggle_pin if (old self).selected() is some(at) =>
       is_pin_toggled(old @board.tasks, at, @board.tasks) and @board.cycle == old @board.cycle
     :speed_up => @board.tasks == old @board.tasks and @board.cycle == max(old @board.cycle - 1, 1)
@@ -217,6 +217,8 @@ fn App.select_next_overrun(edit self) {
 }
 
 fn App.hand_over(edit self, step: Step) {
+  claim is_lane_handed_over(old self, self, step)
+
   stations = @board.line.stations
   giver = staffed(stations[@station])
   at = @selected() else {
@@ -333,4 +335,21 @@ spec fn is_reordered(before: App, after: App, step: Int) -> Bool {
   is_swapped(tasks, at, other, after.board.tasks)
     and after.station == before.station
     and after.row == before.row + step
+}
+
+// The neighbor gets the selected station's tasks, and the selected one is put down and stays
+// selected. If there are no tasks or no neighbor, or a rule is in the way, the board stays as it
+// was.
+spec fn is_lane_handed_over(before: App, after: App, step: Int) -> Bool {
+  to = before.station + step
+  if before.selected() is some(at)
+      and 0 <= to < before.board.line.stations.size
+      and may_hand_over(before.board, before.station, to) {
+    is_handed_over(before.board.tasks, before.station, to, after.board.tasks)
+      and after.board.cycle == before.board.cycle
+      and after.selected() == at
+      and not after.is_holding
+  } else {
+    after.board == before.board and after.notice is some(:refusal(_))
+  }
 }

@@ -283,7 +283,9 @@ pub fn Board.hand_over(edit self, from: Size, to: Size) {
   require to < @line.stations.size, to == from + 1 or to == from - 1
   claim succeeds == may_hand_over(old self, from, to)
   claim if fails { self == old self }
-  claim if succeeds { is_handed_over(old self, from, to, self) }
+  claim if succeeds {
+    is_handed_over(old @tasks, from, to, @tasks) and @cycle == old @cycle
+  }
 
   for task in @tasks {
     if task.station != from { continue }
@@ -301,16 +303,14 @@ pub spec fn may_hand_over(board: Board, from: Int, to: Int) -> Bool {
 }
 
 // Nothing changes but the station of the tasks that were at `from`.
-pub spec fn is_handed_over(before: Board, from: Size, to: Size, after: Board) -> Bool {
-  after.line == before.line
-    and after.cycle == before.cycle
-    and after.tasks.size == before.tasks.size
-    and every at, task in before.tasks {
-      after.tasks[at].value == TaskDetails {
-        ..task.value,
-        station: if task.station == from { to } else { task.station },
-      }
+pub spec fn is_handed_over(before: [Task], from: Size, to: Size, after: [Task]) -> Bool {
+  after.size == before.size and every at, task in before {
+    if task.station == from {
+      after[at].value == TaskDetails { ..task.value, station: to }
+    } else {
+      after[at] == task
     }
+  }
 }
 
 pub spec fn is_swapped(before: [Task], first: Size, second: Size, after: [Task]) -> Bool {
@@ -411,6 +411,48 @@ pub proof fn only_the_rules_stop_a_move(
 ) {
   require moved.line == board.line, is_moved(board.tasks, at, to, moved.tasks, new_at)
   claim board.tasks[at].is_pinned or may_move(board, at, to)
+}
+
+// The neighbor's lane gets each of the tasks once, in order, and no other lane changes.
+pub proof fn a_handover_joins_two_lanes(
+  before: [Task],
+  from: Size,
+  to: Size,
+  after: [Task],
+  station: Size,
+) {
+  require is_by_station(before), is_handed_over(before, from, to, after)
+  require to == from + 1 or to == from - 1
+  claim names_at(after, station)
+    == if station == from {
+      []
+    } else if station == to {
+      names_at(before, min(from, to)) + names_at(before, max(from, to))
+    } else {
+      names_at(before, station)
+    }
+
+  if before.size > 0 {
+    last = before.size - 1
+    a_handover_joins_two_lanes(before[..last], from, to, after[..last], station)
+    last_task_ends_its_lane(after, station)
+    last_task_ends_its_lane(before, station)
+    last_task_ends_its_lane(before, from)
+    prove if before[last].station < max(from, to) { names_at(before, max(from, to)).is_empty() }
+  }
+}
+
+proof fn last_task_ends_its_lane(tasks: [Task], station: Int) {
+  require tasks.size > 0
+
+  spec last = tasks[tasks.size - 1]
+  spec earlier = names_at(tasks[..tasks.size - 1], station)
+  claim names_at(tasks, station)
+    == if last.station == station { earlier + [last.name] } else { earlier }
+}
+
+spec fn names_at(tasks: [Task], station: Int) -> [Name] {
+  tasks.filter(task => task.station == station).map(task => task.name)
 }
 
 // A plan holds the line, its speed and each station's tasks. A board has nothing else that could
