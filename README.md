@@ -81,14 +81,14 @@ Stations are listed in the order of the line, and tasks in the order they're don
 - Undo brings back the board from before the latest change, and a handover is one change.
 - Going to the next overrun lands on one, if there is any. The order of the visits is only tested.
 
-**Proposals** (src/proposal.stet, src/balancing.stet and src/balance_spec.stet). These proofs stop at the search's answer. Getting it to the screen, and its words there, are only tested.
+**Proposals** (src/proposal.stet, src/balancing.stet and src/balance_spec.stet). These proofs say that a search's answer is true, and not that it finds one. Finding one, which search each key starts, and showing the answer are only tested.
 - The search answers that no balance exists only if none does, given the pins. For `b` that's at this speed, and for `f` it's at any.
-- Unless `f` says that it stopped early, no shorter cycle has a balance.
+- If `f` proposes a speed, and doesn't say that it stopped early, then no faster speed has a balance.
 - Accepting a proposal for the board that's shown gives exactly the proposal's board. That has the same tasks, and the listed moves are exactly the ones that change station, in their present order. Within each station, tasks keep the order that they had along the line.
 
 **Keeping up** (src/pace.stet):
 - The stations' work adds up to each model's total.
-- Each car's late start, carry-over and overrun follow from the tasks and the sequence.
+- Work that's unfinished when the next car enters is carried over, and makes that car's start late by as much. What's unfinished when a car leaves the space is its overrun.
 - A station passes exactly if every car is finished within its length, and its count of overruns is the number that aren't. Put another way, it passes exactly if every run of cars has enough time for its work.
 - A station ends behind by what's carried over from the last car. That's above 0 exactly if the last few cars average more than a cycle of work.
 
@@ -99,11 +99,11 @@ Stations are listed in the order of the line, and tasks in the order they're don
 - The tasks picked for a sheet are its station's, in order, and their times add up to the station's totals. Its verdict begins with PASSES exactly if the station passes.
 - The cars to watch are exactly those with a late start, a carry-over or an overrun, and each one's row has its numbers in the right order.
 
-**Plans and files** (src/plan.stet, src/plan_file.stet and src/main.stet). These proofs stop at the JSON library and the calls that write a file.
-- A board that's opened has its plan's speed, sequence, stations, tasks, times and pins, and the plan that's made from a board has the board's.
+**Plans and files** (src/plan.stet, src/plan_file.stet and src/main.stet). Reading and writing the file and its JSON are only tested. So are when a save happens, that it goes to the plan's file, and the warning if it fails.
+- Turning a plan into a board, or a board into a plan, keeps its speed, sequence, stations, tasks, times and pins.
 - No plan that opens has one worker at two stations, and that check refuses no other plan.
-- A save writes the board's plan, and refuses a file that holds anything but what this program remembers reading or writing there. A board whose save failed isn't taken as saved.
-- `r` replaces a board that differs from the one it remembers loading only after writing that board's plan, by a call that refuses a name that's taken. A reload that fails leaves the board as it was. The copy's name, and which board is remembered on opening, are only tested.
+- A save writes the board's plan, but is refused if the file differs from what this program remembers reading or writing there. A board whose save failed isn't taken as saved.
+- If the board differs from the one that was loaded, `r` writes a copy before replacing it, and never under a name that's taken. A reload that fails leaves the board as it was. The copy's name, and remembering which board was first opened, are only tested.
 - Only saving, `r`'s copy and `p` change any file, and `p` writes only after checking that its file isn't the plan. That check is only tested.
 
 ## What's only tested
