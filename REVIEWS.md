@@ -45,3 +45,22 @@ The claims on placing tasks, actions, keeping up and what's shown say what READM
 - A failed save shows no warning.
 - `b` always gives up.
 - `f` runs `b`'s search.
+
+## 2027-01-08, a second review, at ef13135
+No new bug. The code hasn't changed, so the bug above is still open. I ran the built program on a terminal, where the first review hadn't looked:
+- `b` or `f` on 1,500 random lines of 9 to 14 tasks and 3 to 8 stations, with pins, fixed tools, ties and short stations. Every answer matched a separate exact search in its speed, its number of moves and whether a station ends behind, even the 10 that stopped early. The listed moves were the ones saved.
+- `b` and `f` on 60 lines of 10 to 61 stations, with an empty one added at the end and a known balance. `b` gave up on one, and said so. `f` never stopped early on 90 lines of 8 tasks, with up to 1,000 models and 30,000 cars.
+- 500 searches canceled within 30 ms. After every 25, `b` gave its usual proposal, and none was left running.
+- 360 endings timed to meet a save, by `q`, Ctrl-C, a signal or a closed terminal, and 120 runs under a shell with Ctrl-Z, `fg`, `kill` or a closed window. Also a terminal that stopped taking output, a held key, and writes that failed and then worked. No change was lost.
+- 244 plans with emoji, wide letters, combining marks and numbers at their limits, each with 120 random keys and some resizing. None panicked or lost a task, and `p` always matched `--print`.
+- 17 odd names for the plan's file, `--sheets` naming a pipe, a folder or a hard link to the plan, and a link or a folder that was swapped while open.
+- Pasted text, function keys, pages reopened after scrolling, and the line numbers given for a plan's mistakes.
+- Other shapes of large line: one chain of 4,500 tasks, one task before all the others, 1,500 hand tools, 300,000 cars, and 299 handovers that were all undone. The slowest had 4,500 tasks in zones of 150, each after all of the zone before. It opened in 7 s, and `f` took 13 s, beside two other runs.
+
+### For the owner to decide
+I saw each of these, and none is in the list above.
+- **Quitting says nothing when her saved moves are no longer on the disk.** Press `>`, wait for the save, and replace the plan from outside. `-` shows "Not saved", but `u` clears that warning, though the handover on the screen is in no file. `q` then exits with 0 and prints nothing. It does the same if the plan is deleted after the save, which leaves no plan at all. You settled that quitting keeps no copy. Should it warn, or print the board?
+- **The written sheets can be stale, or another line's.** On the example, press `b`, Enter, `p`, `u` and `q`. All six sheets say PASSES, two of the saved plan's stations overrun, and nothing says so. And two plans that are opened from one folder share work-sheets.txt, so `p` on one replaces the other's sheets.
+- **A sheet can run to several pages,** though README.md says "one to a page". With the example's sequence repeated to 480 cars, one shift, three sheets have 262 to 306 lines, nearly all of them "Cars to watch". One is Wiring's, which passes.
+- **At a station that's shorter than the cars' spacing, an overrun may carry nothing over.** With 58 s of work in 5 m, and cars 6 m and 60 s apart, each car overruns by 8 s. The station rightly fails, but the chart says "0!", and every car starts on time. That follows README.md's rule, while NOTES.md says that "every unfinished second goes on to the next car".
+- **`r`'s copy of a private plan isn't private.** The plan had mode 600, and its copy got 644.
