@@ -239,6 +239,63 @@ test "r reloads nothing if it can't write the copy" with scenarios {
   })
 }
 
+fn renamed_example() -> Text { example.replace(`"line": "`, `"line": "Old `) }
+
+// Opens the example, hands Wiring's work to Roof, and waits for that to be saved.
+fn open_and_hand_over() -> HostProcess {
+  write_file("plan.json", example)
+  app = open_board()
+  app.type_text(">")
+  expect becomes_true(1s, () => saved_board().lane(0).is_empty())
+  wait(1s)
+  app
+}
+
+// Returns the plan that was printed after the screen closed, if there is one.
+fn printed_board(app: HostProcess) -> board.Board? {
+  output = app.terminal_output()
+  (first, last) = (try output.find('\{'), try output.find_last('}'))
+  plan.parse(output[first..=last])
+}
+
+test "q prints a board that was saved and then replaced, even after an undo" with scenarios {
+  scenarios.run(main, autostart: false, () => {
+    app = open_and_hand_over()
+    write_file("plan.json", renamed_example())
+    if each(false, true) {
+      press(app, "-", "Not saved")
+      press(app, "u", "every 60 s")
+      wait(2s)
+      expect screen(app).contains("Not saved")
+    }
+
+    expect exit_code_after(app, "q") == 1
+    printed = printed_board(app) else panic("the board wasn't printed")
+    expect printed.lane(0).is_empty() and printed.lane(1).size == 10 and printed.cycle == 60
+    expect app.terminal_output().contains("someone else has changed the plan")
+    expect read_file("plan.json") == renamed_example() and read_file(copy_name(1)) is none
+  })
+}
+
+test "q makes the plan again if it was saved and then deleted" with scenarios {
+  scenarios.run(main, autostart: false, () => {
+    app = open_and_hand_over()
+    remove_file("plan.json")
+    expect exit_code_after(app, "q") == 0 and saved_board().lane(0).is_empty()
+  })
+}
+
+test "q says nothing about a replaced plan if the board is as it was loaded" with scenarios {
+  scenarios.run(main, autostart: false, () => {
+    write_file("plan.json", example)
+    keys = each("q", "rq")
+    app = if keys == "q" { open_board() } else { open_and_hand_over() }
+    write_file("plan.json", renamed_example())
+    expect exit_code_after(app, keys) == 0 and printed_board(app) is none
+    expect read_file("plan.json") == renamed_example()
+  })
+}
+
 test "pins are saved, and don't show on the work sheets" with scenarios {
   scenarios.run(main, autostart: false, () => {
     write_file("plan.json", example)
