@@ -502,6 +502,69 @@ test "whatever has happened to the plan, p gives its sheets or says that it may 
   })
 }
 
+type Ending = quit | ctrl_c | terminated | hung_up
+
+fn Ending.play(self, app: HostProcess) -> Int? {
+  match self {
+    :quit => app.type_text("q")
+    :ctrl_c => app.type_text("\x03")
+    :terminated => app.signal(:term)
+    :hung_up => app.signal(:hup)
+  }
+
+  app.wait_for_exit(1s)
+}
+
+fn plan_holds(board: board.Board) -> Bool {
+  found = plan.parse(read_file("plan.json") else return false) catch _ { return false }
+  found == board
+}
+
+test "whatever has happened, a board that she changed ends up in the plan or printed" (
+  happenings: [Happening; 4],
+  ending: Ending,
+) with scenarios {
+  scenarios.run(main, autostart: false, () => {
+    write_file("plan.json", small_plan)
+    app = open_board()
+    var loaded = saved_board(), presses = 0
+    for happening in [Happening.speed_up] + happenings[..] {
+      had_warning = screen(app).contains("Not saved")
+      happening.play(app)
+      match happening {
+        :speed_up => presses += 1
+        :undo => if presses > 0 { presses -= 1 }
+        :reload => if screen(app).contains("Reloaded") { (loaded, presses) = (saved_board(), 0) }
+        else => {}
+      }
+
+      if had_warning and presses > 0 and not screen(app).contains("Not saved") {
+        expect plan_holds(faster_by(loaded, presses))
+      }
+
+      app.type_text(",")  // This clears the notice.
+    }
+
+    (made, found) = (faster_by(loaded, presses), read_file("plan.json"))
+    exit_code = ending.play(app)
+    if printed_board(app) is some(printed) {
+      expect printed == made and app.terminal_output().contains("someone else has changed the plan")
+      expect found is not none and (ending is not :quit or exit_code == 1)
+    } else {
+      expect (presses == 0 or plan_holds(made)) and (ending is not :quit or exit_code == 0)
+    }
+
+    expect found is none or read_file("plan.json") == found
+    expect exit_code is not none
+  })
+}
+
+fn faster_by(slow: board.Board, seconds: Int) -> board.Board {
+  var faster = slow
+  faster.cycle -= seconds
+  faster
+}
+
 table Change | keys: Str {
   nothing    | ""
   speed_up   | "+"

@@ -88,9 +88,14 @@ pub fn PlanFile.is_at(self, path: Path) -> Bool {
 pub fn PlanFile.holds(self, board: Board) -> Bool { @unconfirmed is none and @board == board }
 
 pub fn PlanFile.save(edit self, board: Board) {
-  claim never uses files except [io.update]
+  claim never uses files except [files.read, io.update]
   claim if succeeds {
     @holds(board) and ((old self).holds(board) or io.update returned _)
+  }
+
+  // A board that she has changed never passes for saved without a look at the file.
+  claim if succeeds and board != @loaded {
+    io.update returned _ or PlanFile.is_up_to_date(old self) returned true
   }
 
   claim if succeeds and not (old self).holds(board) { @contents == plan.format(board) }
