@@ -21,6 +21,7 @@
 15. The program changes no file but the plan, the work sheets and the reload's copies.
 16. One `u` after a handover brings back exactly the board from before it.
 17. A handover changes only those two stations' lanes, and no task is lost or done twice.
+18. When I quit with `q` after changing the board, that board is in the plan, or it's printed and I'm told why.
 
 ## Other rules
 - A task that's carried down the line is done first at its new station, and one that's carried up the line is done last. It skips stations that lack its fixed tools. Each step is a change, and Esc puts a task down where it is.
@@ -37,6 +38,7 @@
 - Tasks, stations and the sequence are edited in the plan's file, and not on the board.
 - A change is saved into the plan itself, within about half a second, before Ctrl-Z suspends the program, and at exit. Saving lays the JSON out afresh, and makes the file again if it was deleted.
 - A save that fails is shown and tried again. If it still fails at exit, the plan is printed on standard output, and the exit code is 1.
+- If the board differs from the one that was opened or last reloaded, every exit checks that the plan still holds it. A deleted plan is made again. One that someone else has changed, even just in its layout, is left alone, and that counts as a save that failed. Undo doesn't clear "Not saved" while such a board isn't in the plan.
 - `r` writes no copy if it finds the plan unchanged, or can't open it. A copy goes in the folder where the program was started, and is named after the plan's file as it was given, even if that's a link. A folder or a link takes a name as a file does, and copies are never removed.
 - At 80 columns, the header's verdict is whole. A line's name that's too long is cut instead.
 - The chart cuts the models' names to 10 columns, or to as many more as it takes to tell them apart. On the board, the selected task's details end in … if they don't fit their row.

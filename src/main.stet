@@ -32,11 +32,13 @@ const save_interval = 500ms
 // Nothing else can change a file, so nothing gets past these functions' checks.
 claim never uses files except [files.read, PlanFile.save, PlanFile.reload, write_sheets]
 
-type State { app: App, file: PlanFile, sheets_path: Path }
+type State { app: App, file: PlanFile, sheets_path: Path, is_save_due: Bool = false }
 
-// A save that fails is tried again, for as long as the board is open.
+// Every change leads to a save, even if it's undone first. One that fails is tried again, for as
+// long as the board is open.
 fn autosave(edit state: State) {
-  if state.file.holds(state.app.board) and state.app.save_problem is none { return }
+  if not state.file.holds(state.app.board) { state.is_save_due = true }
+  if not state.is_save_due and state.app.save_problem is none { return }
   if ui.every("save", save_interval) { save(edit state) }
 
   // Ctrl-Z goes on to suspend the program, and the timer with it.
@@ -47,7 +49,7 @@ fn autosave(edit state: State) {
 }
 
 fn save(edit state: State) {
-  state.app.save_problem = none
+  (state.is_save_due, state.app.save_problem) = (false, none)
   state.file.save(state.app.board) catch e {
     advice = if e.is_conflict { " Press r to load it and keep a copy of your work." } else { "" }
     state.app.save_problem = "{e.message}.{advice}"

@@ -277,6 +277,14 @@ test "q prints a board that was saved and then replaced, even after an undo" wit
   })
 }
 
+test "a replaced plan is noticed after a change that's undone at once" with scenarios {
+  scenarios.run(main, autostart: false, () => {
+    app = open_and_hand_over()
+    write_file("plan.json", renamed_example())
+    press(app, "-u", "Not saved")
+  })
+}
+
 test "q makes the plan again if it was saved and then deleted" with scenarios {
   scenarios.run(main, autostart: false, () => {
     app = open_and_hand_over()

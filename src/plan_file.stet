@@ -14,7 +14,7 @@ pub type PlanFile {
   loaded: Board,
   // What this program last found in the file, or put there.
   contents: Text,
-  // The text of a save that failed, which may have reached the file all the same.
+  // The text of a save that failed or has gone missing, which may be in the file all the same.
   unconfirmed: Text? = none,
 }
 
@@ -85,6 +85,7 @@ pub fn PlanFile.is_at(self, path: Path) -> Bool {
     or io.is_within(file_details.resolve_link(path), file_details.resolve_link(@path))
 }
 
+// This goes by what the program remembers, and doesn't look at the file.
 pub fn PlanFile.holds(self, board: Board) -> Bool { @unconfirmed is none and @board == board }
 
 pub fn PlanFile.save(edit self, board: Board) {
@@ -104,7 +105,10 @@ pub fn PlanFile.save(edit self, board: Board) {
   // A board that wasn't saved never passes for saved, so it's tried again.
   claim if fails { not @holds(board) }
 
-  if @holds(board) { return }
+  if @holds(board) {
+    if board == @loaded or @is_up_to_date() { return }
+    @unconfirmed = @contents
+  }
 
   text = plan.format(board)
   path = @path
