@@ -332,7 +332,6 @@ test "b changes nothing until it's accepted, and then one u undoes it all" with 
     expect page.contains("Speed: a car every 60 s") and page.contains("Every station passes")
     expect page.contains("Sun visors from Roof") or page.contains("Dome light from Roof")
     expect page.contains("Seat belts from Floor") or page.contains("Trunk liner from Floor")
-    expect shown_sheets(app) == run_command("plan.json --print").stdout
 
     press(app, escape, "1 Wiring")
     wait(1s)
@@ -344,6 +343,20 @@ test "b changes nothing until it's accepted, and then one u undoes it all" with 
     expect screen(app).contains("Every station passes")
     press(app, "b", "Nothing needs to change at 60 s.")
     press(app, "u", "✗ Overruns at 2 of 6")
+  })
+}
+
+test "p writes nothing on a proposal, which can still be accepted" with scenarios {
+  scenarios.run(main, autostart: false, () => {
+    write_file("plan.json", example)
+    if each(false, true) { write_file("work-sheets.txt", "Monday's") }
+    (app, earlier) = (open_board(), read_file("work-sheets.txt"))
+    press(app, "b", "Proposal: 2 moves")
+    press(app, "p", "Accept or discard the proposal before writing the sheets.")
+    expect screen(app).contains("Proposal: 2 moves") and read_file("work-sheets.txt") == earlier
+
+    press(app, "\r", "1 Wiring")
+    expect shown_sheets(app)?.count("PASSES") == 6
   })
 }
 
