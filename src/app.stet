@@ -60,6 +60,14 @@ pub fn App.new(take board: Board) -> App { App { board } }
 // Returns the selected task's position among the board's tasks, or none in an empty lane.
 pub fn App.selected(self) -> Size? { @board.lane(@station).get(@row) }
 
+// The board that she's looking at. There's no `else`, so that a new screen has to say.
+pub spec fn App.board_in_view(self) -> Board {
+  match @screen {
+    :board | :details | :sheet | :help | :searching(_) => @board
+    :proposal(shown) => shown.after
+  }
+}
+
 pub fn App.apply(edit self, action: Action) {
   claim if old @is_holding and action == :go(:left) { is_carried(old self, self, -1) }
   claim if old @is_holding and action == :go(:right) { is_carried(old self, self, 1) }

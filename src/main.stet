@@ -78,6 +78,7 @@ fn reload(edit state: State) {
 fn write_sheets(state: State) -> Notice {
   claim never uses files except [files.read, io.save]
   claim before io.save(written, _) { PlanFile.is_at(state.file, written) returned false }
+  claim before io.save(_, text) { text == sheets.all_stations(state.app.board_in_view()).bytes }
 
   path = state.sheets_path
   {
