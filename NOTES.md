@@ -22,6 +22,7 @@
 16. One `u` after a handover brings back exactly the board from before it.
 17. A handover changes only those two stations' lanes, and no task is lost or done twice.
 18. When I quit with `q` after changing the board, that board is in the plan, or it's printed and I'm told why.
+19. `p` never writes sheets for a board other than the one I'm looking at.
 
 ## Other rules
 - A task that's carried down the line is done first at its new station, and one that's carried up the line is done last. It skips stations that lack its fixed tools. Each step is a change, and Esc puts a task down where it is.
@@ -44,7 +45,7 @@
 - The chart cuts the models' names to 10 columns, or to as many more as it takes to tell them apart. On the board, the selected task's details end in … if they don't fit their row.
 - The page that `d` opens wraps and scrolls, and cuts nothing. In an empty lane, it says that no task is selected. Like the other pages, it puts down a held task. Esc or `d` goes back, with the same selection.
 - If a sheet's models don't fit in 76 columns, they're divided among several tables. Tools and prerequisites are in the first.
-- `p` writes the sheets for the board that's shown. It warns if someone else has changed the plan since, or if the plan can't be read.
+- `p` writes the sheets for the board that's shown. It warns if someone else has changed the plan since, or if the plan can't be read. On a proposal it writes nothing, keeps the page, and says "Accept or discard the proposal before writing the sheets."
 - `p` replaces the last file of work sheets, but never the plan, and never takes the name of a plan that was deleted. A station that doesn't pass still gets a sheet, which says so.
 - `k` leaves a held task held, and does nothing in an empty lane. A task that isn't pinned is saved with no `pinned` field, and `"pinned": false` opens too.
 - If every balance has a station that ends behind, `b` goes by the fewest moves alone, and not by how many end behind.

@@ -80,6 +80,10 @@ fn write_sheets(state: State) -> Notice {
   claim before io.save(written, _) { PlanFile.is_at(state.file, written) returned false }
   claim before io.save(_, text) { text == sheets.all_stations(state.app.board_in_view()).bytes }
 
+  if state.app.screen is :proposal(_) {
+    return :refusal("Accept or discard the proposal before writing the sheets.")
+  }
+
   path = state.sheets_path
   {
     if state.file.is_at(path) { return :refusal("The work sheets would overwrite the plan.") }
