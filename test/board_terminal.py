@@ -8,11 +8,13 @@ import struct
 import subprocess
 import termios
 
+DOWN, RIGHT = b"\x1b[B", b"\x1b[C"
+
 
 class Board:
-    def __init__(self, plan):
+    def __init__(self, plan, columns=200, rows=50):
         self.keyboard, terminal = pty.openpty()
-        fcntl.ioctl(terminal, termios.TIOCSWINSZ, struct.pack("4H", 50, 200, 0, 0))
+        fcntl.ioctl(terminal, termios.TIOCSWINSZ, struct.pack("4H", rows, columns, 0, 0))
         self.program = subprocess.Popen([os.environ["PROGRAM"], plan], stdin=terminal, stdout=terminal)
         os.close(terminal)
         self.press(b"", "pick up")

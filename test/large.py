@@ -12,10 +12,9 @@ import time
 from fractions import Fraction
 from itertools import zip_longest
 
-from board_terminal import Board
+from board_terminal import DOWN, RIGHT, Board
 
 STATIONS, TASKS_EACH, MODELS, CARS = 300, 15, 20, 2000
-DOWN, RIGHT = b"\x1b[B", b"\x1b[C"
 
 
 def make_plan():

@@ -1,0 +1,42 @@
+#!/usr/bin/env python3
+"""Selects a task that comes after all 4,499 others in the built program, and slows the line."""
+import json
+import os
+import time
+from pathlib import Path
+
+from board_terminal import DOWN, RIGHT, Board
+
+
+def select_final_inspection():
+    tasks = [{"name": f"Task {number:04}", "seconds": {"Base": 3}} for number in range(1, 4500)]
+    tasks.append({"name": "Final inspection", "seconds": {"Base": 3}, "after": [task["name"] for task in tasks]})
+    stations = [{"name": f"S{at + 1}", "length_m": 7.5, "tasks": tasks[15 * at : 15 * at + 15]} for at in range(300)]
+    line = {"line": "L", "cycle_seconds": 60, "car_spacing_m": 6, "models": ["Base"], "sequence": ["Base"] * 2000}
+    Path("plan.json").write_text(json.dumps({**line, "stations": stations}))
+
+    board = Board("plan.json", columns=80, rows=24)
+    board.press(RIGHT * 299 + DOWN * 14, "Final inspection: Base")
+    return board
+
+
+def saved_cycle():
+    return json.loads(Path("plan.json").read_bytes())["cycle_seconds"]
+
+
+for ending in (lambda board: board.program.terminate(), lambda board: os.close(board.keyboard)):
+    board = select_final_inspection()
+    board.press(b"-", "every 61 s")
+    ending(board)
+    board.program.wait(30)
+    assert saved_cycle() == 61
+
+board = select_final_inspection()
+started = time.monotonic()
+board.press(b"-" * 40, "every 100 s")
+seconds = time.monotonic() - started
+print(f"forty keys took {seconds:.1f} s")
+board.quit()
+
+# Other tests run beside this one, and its build is slower than a plain one.
+assert seconds < 15 and saved_cycle() == 100
