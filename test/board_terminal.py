@@ -8,7 +8,7 @@ import struct
 import subprocess
 import termios
 
-DOWN, RIGHT = b"\x1b[B", b"\x1b[C"
+DOWN, RIGHT, LEFT = b"\x1b[B", b"\x1b[C", b"\x1b[D"
 
 
 class Board:

@@ -24,12 +24,26 @@ def saved_cycle():
     return json.loads(Path("plan.json").read_bytes())["cycle_seconds"]
 
 
-for ending in (lambda board: board.program.terminate(), lambda board: os.close(board.keyboard)):
+def terminate(board):
+    board.program.terminate()
+
+
+def close_terminal(board):
+    os.close(board.keyboard)
+
+
+def type_ahead_and_terminate(board):
+    os.write(board.keyboard, b"." * 1000)
+    time.sleep(0.05)
+    terminate(board)
+
+
+for ending in (terminate, close_terminal, type_ahead_and_terminate):
     board = select_final_inspection()
     board.press(b"-", "every 61 s")
     ending(board)
     board.program.wait(30)
-    assert saved_cycle() == 61
+    assert saved_cycle() == 61, ending.__name__
 
 board = select_final_inspection()
 started = time.monotonic()
