@@ -144,9 +144,10 @@ pub fn Board.new(take line: Line, take tasks: List<Task>, cycle: Cycle) -> Board
     result.line.value == line and result.tasks == tasks and result.cycle == cycle
   }
 
+  positions = positions_by_name(tasks)
   for at in 0..tasks.size {
     line.check_tools(tasks[at], tasks[at].station)
-    check_prerequisites(tasks, at)
+    check_prerequisites(tasks, positions, at)
   }
 
   Board { line: Frozen.of(line), tasks, cycle }
@@ -176,22 +177,55 @@ fn Line.check_pin(self, task: Task, station: Size) {
   }
 }
 
-fn check_prerequisites(tasks: [Task], at: Size) {
-  task = tasks[at]
-  for name in task.prerequisites {
-    if not tasks.any(other => other.name == name) {
-      fail BrokenRule.unknown_prerequisite(task.name, name)
-    }
+fn positions_by_name(tasks: [Task]) -> Map<Text, Size> {
+  claim are_last_positions(tasks, result)
+
+  var positions = Map<Text, Size>()
+  for at, task in tasks {
+    invariant are_last_positions(tasks[..at], positions)
+
+    positions[task.name] = at
   }
 
-  for other_at, other in tasks {
-    if task.needs(other) and (other.station, other_at) >= (task.station, at) {
-      fail BrokenRule.out_of_order(task.name, other.name)
-    }
-  }
+  positions
 }
 
+spec fn are_last_positions(tasks: [Task], positions: Map<Text, Size>) -> Bool {
+  (every name, at in positions { at < tasks.size and tasks[at].name == name })
+    and every at, task in tasks { positions.get(task.name) is some(last) and at <= last }
+}
+
+fn check_prerequisites(tasks: [Task], positions: Map<Text, Size>, at: Size) {
+  proved require are_last_positions(tasks, positions), at < tasks.size
+  spec task = tasks[at]
+  claim succeeds == every name in task.prerequisites {
+    has_task(tasks, name) and every other in at..tasks.size { tasks[other].name != name }
+  }
+
+  var first_late: Size = tasks.size
+  for name in tasks[at].prerequisites {
+    other = positions.get(name) else fail BrokenRule.unknown_prerequisite(tasks[at].name, name)
+    if other >= at { first_late = min(first_late, other) }
+  }
+
+  if tasks.get(first_late) is some(late) { fail BrokenRule.out_of_order(tasks[at].name, late.name) }
+}
+
+// This reads all of the task's prerequisites, and there may be thousands. So don't ask it of one
+// task and every other, but use `Board.prerequisites`.
 pub fn TaskDetails.needs(self, other: Task) -> Bool { @prerequisites.has(other.name) }
+
+// Returns the tasks that this one waits for, in the line's order.
+pub fn Board.prerequisites(self, task: Task) -> List<Task> {
+  claim result == @tasks.filter(other => task.needs(other))
+
+  names = Set.of(task.prerequisites)
+  @tasks.filter(other => names.has(other.name))
+}
+
+pub fn Board.dependents(self, task: Task) -> List<Task> {
+  @tasks.filter(other => other.needs(task))
+}
 
 // Returns the positions in `tasks` of a station's tasks, in working order.
 pub fn Board.lane(self, station: Size) -> List<Size> {
@@ -216,22 +250,64 @@ fn Board.check_move(self, at: Size, to: Size) {
   task = @tasks[at]
   @line.check_pin(task, to)
   @line.check_tools(task, to)
-  for other in @tasks {
-    if task.needs(other) and other.station > to {
-      fail BrokenRule.out_of_order(task.name, other.name)
-    }
+  for other in @prerequisites(task) {
+    if other.station > to { fail BrokenRule.out_of_order(task.name, other.name) }
+  }
 
-    if other.needs(task) and other.station < to {
-      fail BrokenRule.out_of_order(other.name, task.name)
-    }
+  for other in @dependents(task) {
+    if other.station < to { fail BrokenRule.out_of_order(other.name, task.name) }
   }
 }
 
-pub fn Board.can_move(self, at: Size, to: Size) -> Bool {
-  claim result == may_move(self, at, to)
+// Returns the other stations that a task can move to.
+pub fn Board.open_stations(self, at: Size) -> List<Size> {
+  require at < @tasks.size
+  claim every to in 0..@line.stations.size {
+    result.has(to) == (to != @tasks[at].station and may_move(self, at, to))
+  }
 
-  @check_move(at, to) catch _ { return false }
-  true
+  task = @tasks[at]
+  if task.is_pinned { return [] }
+
+  (first, last) = @reach(task)
+  prove every to in 0..@line.stations.size {
+    may_move(self, at, to) == (first <= to <= last and has_tools(@line, task, to))
+  }
+
+  fixed_tools = task.tools.filter(tool => not @line.hand_tools.has(tool))
+  var stations = List<Size>()
+  for to in first..last + 1 {
+    invariant every other in 0..@line.stations.size {
+      stations.has(other)
+        == (first <= other < to and other != task.station and has_tools(@line, task, other))
+    }
+
+    if to != task.station and fixed_tools.all(tool => @line.stations[to].fixed_tools.has(tool)) {
+      stations.push(to)
+    }
+  }
+
+  stations
+}
+
+// Returns the first and last stations where the task would be in order with the others.
+fn Board.reach(self, task: Task) -> (Size, Size) {
+  claim result.1 < @line.stations.size
+  claim every to in 0..@line.stations.size {
+    (result.0 <= to) == every other in @tasks {
+      if task.needs(other) { other.station <= to }
+    }
+  }
+
+  claim every to in 0..@line.stations.size {
+    (to <= result.1) == every other in @tasks {
+      if other.needs(task) { to <= other.station }
+    }
+  }
+
+  first = @prerequisites(task).map(other => other.station).max() else 0
+  last = @dependents(task).map(other => other.station).min() else (@line.stations.size - 1)
+  (first, last)
 }
 
 pub spec fn may_move(board: Board, at: Int, to: Int) -> Bool {

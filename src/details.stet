@@ -22,19 +22,15 @@ pub fn of_task(board: Board, at: Size) -> Details {
     times: times.join(", "),
     tools: task.tools.join(", "),
     open_stations: open_stations(board, at),
-    after: wording.with_stations(board.tasks.filter(other => task.needs(other))),
-    before: wording.with_stations(board.tasks.filter(other => other.needs(task))),
+    after: wording.with_stations(board.prerequisites(task)),
+    before: wording.with_stations(board.dependents(task)),
   }
 }
 
 fn open_stations(board: Board, at: Size) -> Text {
   if board.tasks[at].is_pinned { return "no other station, since it's pinned" }
 
-  var numbers = List<Text>()
-  for to in 0..board.line.stations.size {
-    if to != board.tasks[at].station and board.can_move(at, to) { numbers.push("{to + 1}") }
-  }
-
+  numbers = board.open_stations(at).map(to => "{to + 1}")
   if numbers.is_empty() { "no other station" } else { numbers.join(", ") }
 }
 

@@ -112,7 +112,7 @@ test "a board reads back as it was saved, after any moves" (moves: List<(u8, u8)
   for (task, station) in moves {
     at = task % board.tasks.size
     to = station % board.line.stations.size
-    if to != board.tasks[at].station and board.can_move(at, to) { _ = board.move_task(at, to) }
+    if board.open_stations(at).has(to) { _ = board.move_task(at, to) }
   }
 
   expect parse(format(board)) == board

@@ -92,9 +92,7 @@ fn with_task_notes(table: Str, board: Board, tasks: [Task]) -> Text {
     task = tasks.get(row - 1) else continue
     if not task.tools.is_empty() { text.add("{indent}Tools: {task.tools.join(", ")}\n") }
     if not task.prerequisites.is_empty() {
-      text.add(
-        "{indent}After: {wording.with_stations(board.tasks.filter(other => task.needs(other)))}\n"
-      )
+      text.add("{indent}After: {wording.with_stations(board.prerequisites(task))}\n")
     }
   }
 
