@@ -27,6 +27,7 @@
 ## Other rules
 - A task that's carried down the line is done first at its new station, and one that's carried up the line is done last. It skips stations that lack its fixed tools. Each step is a change, and Esc puts a task down where it is.
 - A task's prerequisites are listed in the order that they're done on the line.
+- Keys are about as quick whichever task is selected.
 - Keeping up on a car is finishing it within the space, even after a late start or exactly at the edge. The space is shown in whole seconds, rounded down.
 - Nobody helps after an overrun, so every unfinished second goes on to the next car. The next station isn't held up, since the line already fails.
 - The sequence runs once, and every worker starts it on time. A station can pass and still end it behind, and the board and the work sheet then say so.
@@ -37,7 +38,7 @@
 - A plan that breaks a rule, has an unknown field or has no cars or stations isn't opened. The program says why, and exits with 1.
 - A plan that names a worker at several stations is refused even if an earlier version saved it. The message names her first two.
 - Tasks, stations and the sequence are edited in the plan's file, and not on the board.
-- A change is saved into the plan itself, within about half a second, before Ctrl-Z suspends the program, and at exit. Saving lays the JSON out afresh, and makes the file again if it was deleted.
+- A change is saved into the plan itself, within about half a second, before Ctrl-Z suspends the program, and at exit. Exit includes SIGTERM and closing the terminal, which drop any keys that were typed ahead. Saving lays the JSON out afresh, and makes the file again if it was deleted.
 - A save that fails is shown and tried again. If it still fails at exit, the plan is printed on standard output, and the exit code is 1.
 - If the board differs from the one that was opened or last reloaded, every exit checks that the plan still holds it. A deleted plan is made again. One that someone else has changed, even just in its layout, is left alone, and that counts as a save that failed. Undo doesn't clear "Not saved" while such a board isn't in the plan.
 - `r` writes no copy if it finds the plan unchanged, or can't open it. A copy goes in the folder where the program was started, and is named after the plan's file as it was given, even if that's a link. A folder or a link takes a name as a file does, and copies are never removed.

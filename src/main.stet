@@ -107,6 +107,9 @@ fn run_view(edit state: State) -> ui.Ending {
     if ui.is_pressed(:char('r')) { reload(edit draft) }
     if ui.is_pressed(:char('p')) { draft.app.notice = write_sheets(draft) }
     autosave(edit draft)
+
+    // Keys that were typed ahead could use up the time that a signal leaves for saving.
+    if tasks.is_canceled() { ui.quit() }
   })
 }
 
