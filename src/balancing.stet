@@ -86,6 +86,11 @@ pub fn fastest(board: Board, steps: Int = usual_steps) -> Answer {
       }
   }
 
+  // It never does worse on speed than `balance`, even if it stops early.
+  claim if balance(board, steps) is :proposal(_) {
+    result is :proposal(found) and found.after.cycle <= board.cycle
+  }
+
   constraints = Constraints.new(board)
 
   // A balance still passes if the line slows down, so the cycles can be halved.

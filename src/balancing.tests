@@ -109,3 +109,10 @@ test "on a short line, f gives what b would at the shortest cycle, or says that 
       and same.after == found.after
   }
 }
+
+test "however soon they stop, f has a balance that's as fast as b's" (seed: u32, few_steps: u16) {
+  (board, steps) = (plan.parse(PlainLine.new(seed).json()), Int(few_steps))
+  if balance(board, steps) is :proposal(by_b) {
+    expect fastest(board, steps) is :proposal(by_f) and by_f.after.cycle <= by_b.after.cycle
+  }
+}
