@@ -23,6 +23,7 @@
 17. A handover changes only those two stations' lanes, and no task is lost or done twice.
 18. When I quit with `q` after changing the board, that board is in the plan, or it's printed and I'm told why.
 19. `p` never writes sheets for a board other than the one I'm looking at.
+20. `f` never does worse on speed than `b` on the same board.
 
 ## Other rules
 - A task that's carried down the line is done first at its new station, and one that's carried up the line is done last. It skips stations that lack its fixed tools. Each step is a change, and Esc puts a task down where it is.
@@ -50,6 +51,7 @@
 - `p` replaces the last file of work sheets, but never the plan, and never takes the name of a plan that was deleted. A station that doesn't pass still gets a sheet, which says so.
 - `k` leaves a held task held, and does nothing in an empty lane. A task that isn't pinned is saved with no `pinned` field, and `"pinned": false` opens too.
 - If every balance has a station that ends behind, `b` goes by the fewest moves alone, and not by how many end behind.
+- If `f`'s own search ends at a slower speed than the board's, it runs `b`'s too. If that finds a balance, `f` proposes it, and says that a better one may exist.
 - While it's searching, Esc or a reload that replaces the board ends the search. `p` and `q` work, saves go on, and other keys are ignored, so Enter can't accept what she hasn't seen.
 - An answer with nothing to accept is a notice on the board, and not a page. That includes `f` on a board that's already what it would propose, and on a line with no balance at any cycle up to 86,400 s.
 - Hints that don't fit are left out, from the right, except for the last two.

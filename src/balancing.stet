@@ -72,8 +72,8 @@ pub fn balance(board: Board, steps: Int = usual_steps) -> Answer {
   balance_at(Constraints.new(board), board.cycle, steps)
 }
 
-// Returns what `balance` would at the shortest cycle that has a balance. This takes up to twice the
-// steps. `no_balance` means that there's none at any speed.
+// Returns what `balance` would at the shortest cycle that has a balance. This takes up to three
+// times the steps. `no_balance` means that there's none at any speed.
 pub fn fastest(board: Board, steps: Int = usual_steps) -> Answer {
   claim if result is :no_balance {
     every cycle: Cycle { has_no_balance(board, cycle) }
@@ -114,6 +114,11 @@ pub fn fastest(board: Board, steps: Int = usual_steps) -> Answer {
     } else {
       long_enough = cycle
     }
+  }
+
+  // Each of those searches had only some of the steps, so it may have missed what `balance` finds.
+  if board.cycle < long_enough and balance(board, steps) is :proposal(found) {
+    return :proposal(found.stopped_early())
   }
 
   shortest = Cycle.of(long_enough) else return if is_sure { :no_balance } else { :gave_up }

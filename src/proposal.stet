@@ -26,6 +26,8 @@ pub fn Proposal.checked(
   Proposal { before, after, is_best, division }
 }
 
+pub fn Proposal.stopped_early(self) -> Proposal { Proposal { ..self, is_best: false } }
+
 // The task is as it was before the move.
 pub data Move { task: Task, to: Size }
 
