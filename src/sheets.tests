@@ -1,4 +1,4 @@
-import ./fixtures { single_spaced, small_board }
+import ./fixtures { example, one_model_plan, single_spaced, small_board, station_with }
 import ./plain_line { PlainLine, meters, models }
 import ./plan
 
@@ -41,6 +41,37 @@ test "each station has a page, even one with no tasks" {
   expect pages[1].contains("station 2, Glass")
     and pages[1].ends_with("PASSES: keeps up on every car of the 5 planned.\n")
   expect pages[2].contains("1.  Window") and pages[2].contains("After: Window (3)")
+}
+
+// Returns the numbers of the cars that a sheet lists.
+fn listed_cars(sheet: Str) -> List<Int> {
+  rows = sheet.cut_text("Cars to watch").1 else return []
+  rows.lines().filter_map(row => row.words().first()?.to_int())
+}
+
+test "a shift's sheets list the 20 worst cars, and count the rest" {
+  (before, some(rest)) = example.cut_text(`"sequence": [`) else panic("it has no sequence")
+  (cars, some(after)) = rest.cut(']') else panic("the sequence doesn't end")
+  shift = plan.parse("{before}\"sequence\": [{List.filled(20, cars).join(",")}]{after}")
+  for (station, verdict, left_out) in [
+    (0, "\nPASSES: keeps up on every car of the 480 planned.", 220),
+    (1, "DOES NOT PASS: overruns on 60 cars of the 480 planned.", 240),
+    (3, "DOES NOT PASS: overruns on 80 cars of the 480 planned.", 260),
+  ] {
+    sheet = one_station(shift, station)
+    expect listed_cars(sheet) == List.filled_by(20, row => 18 + 24 * row)
+    expect sheet.contains(verdict) and sheet.ends_with("\nAnd {left_out} more cars to watch.\n")
+  }
+}
+
+test "the 21st car to watch is the first to be left out" {
+  stations = [station_with("S1", 61)]
+  long = one_station(plan.parse(one_model_plan(stations, cars: 21)), 0)
+  expect listed_cars(long) == List.filled_by(20, row => row + 2)
+  expect long.contains("overruns on 6 cars") and long.ends_with("\nAnd 1 more car to watch.\n")
+
+  whole = one_station(plan.parse(one_model_plan(stations, cars: 20)), 0)
+  expect listed_cars(whole) == List.filled_by(20, row => row + 1) and not whole.contains("more")
 }
 
 fn expected_task_table(line: PlainLine, station: Int) -> List<Text> {
