@@ -1,5 +1,5 @@
 import ./fixtures { example, one_model_plan, single_spaced, small_board, station_with }
-import ./plain_line { PlainLine, meters, models }
+import ./plain_line { PlainCar, PlainLine, meters, models }
 import ./plan
 
 test "a sheet has the tasks in order, and the cars that put the worker behind" {
@@ -102,16 +102,43 @@ fn expected_outcome(line: PlainLine, station: Int) -> List<Text> {
   behind = cars[cars.size - 1].behind
   if behind > 0 { rows.push("Ends the sequence {behind} s behind.") }
 
-  var watched = List<Text>()
+  var watched = List<Text>(), left_out = 0
   for at, car in cars {
     if car.late_start + car.behind + car.overrun == 0 { continue }
+    if worse_cars(cars, at) >= 20 {
+      left_out += 1
+      continue
+    }
+
     model = models[line.sequence[at]]
     overrun = if car.overrun == 0 { "-" } else { "{car.overrun}" }
     watched.push("{at + 1} {model} {car.late_start} {car.work} {car.behind} {overrun}")
   }
 
   if watched.is_empty() { return rows }
+  if left_out == 1 { watched.push("And 1 more car to watch.") }
+  if left_out > 1 { watched.push("And {left_out} more cars to watch.") }
   rows + ["Cars to watch, in seconds", "Car Model Late start Work Carried over Overrun"] + watched
+}
+
+// Counts the cars to watch that have a greater overrun, or else more carried over, or else come
+// earlier.
+fn worse_cars(cars: [PlainCar], at: Int) -> Int {
+  var count = 0
+  for other_at, other in cars {
+    if other.late_start + other.behind + other.overrun == 0 { continue }
+    is_worse = if other.overrun != cars[at].overrun {
+      other.overrun > cars[at].overrun
+    } else if other.behind != cars[at].behind {
+      other.behind > cars[at].behind
+    } else {
+      other_at < at
+    }
+
+    if is_worse { count += 1 }
+  }
+
+  count
 }
 
 test "every line of every sheet agrees with a plain line" (seed: u32) {

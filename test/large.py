@@ -88,7 +88,8 @@ def outcome(plan, station):
         overrun = max(math.ceil(clock - enters - room), 0)
         overruns += overrun > 0
         if starts > enters or behind or overrun:
-            watched.append(f"{car + 1} {model} {starts - enters} {work[model]} {behind} {overrun or '-'}")
+            row = f"{car + 1} {model} {starts - enters} {work[model]} {behind} {overrun or '-'}"
+            watched.append((-overrun, -behind, car, row))
 
     if overruns:
         yield f"DOES NOT PASS: overruns on {overruns} {'car' if overruns == 1 else 'cars'} of the {CARS} planned."
@@ -97,7 +98,10 @@ def outcome(plan, station):
     if behind:
         yield f"Ends the sequence {behind} s behind."
     if watched:
-        yield from ["Cars to watch, in seconds", "Car Model Late start Work Carried over Overrun", *watched]
+        yield from ["Cars to watch, in seconds", "Car Model Late start Work Carried over Overrun"]
+        yield from [row for *_, row in sorted(sorted(watched)[:20], key=lambda listed: listed[2])]
+    if len(watched) > 20:
+        yield f"And {len(watched) - 20:,} more {'car' if len(watched) == 21 else 'cars'} to watch."
 
 
 def check_sheets(plan, sheets):
