@@ -47,6 +47,7 @@
 - The chart cuts the models' names to 10 columns, or to as many more as it takes to tell them apart. On the board, the selected task's details end in … if they don't fit their row.
 - The page that `d` opens wraps and scrolls, and cuts nothing. In an empty lane, it says that no task is selected. Like the other pages, it puts down a held task. Esc or `d` goes back, with the same selection.
 - If a sheet's models don't fit in 76 columns, they're divided among several tables. Tools and prerequisites are in the first.
+- A sheet lists 20 cars to watch at most: those with the greatest overrun, then the most carried over, then the earliest. They're shown in the sequence's order, and a last line counts any others, as in "And 1,980 more cars to watch." The verdict counts every car.
 - `p` writes the sheets for the board that's shown. It warns if someone else has changed the plan since, or if the plan can't be read. On a proposal it writes nothing, keeps the page, and says "Accept or discard the proposal before writing the sheets."
 - `p` replaces the last file of work sheets, but never the plan, and never takes the name of a plan that was deleted. A station that doesn't pass still gets a sheet, which says so.
 - `k` leaves a held task held, and does nothing in an empty lane. A task that isn't pinned is saved with no `pinned` field, and `"pinned": false` opens too.

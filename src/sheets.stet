@@ -7,6 +7,9 @@ import ./wording
 // What an 80-column screen has room for, beside its margins and its scroll bar.
 const page_width = 76
 
+// With more, one shift's sheet would be too long to post.
+const max_listed_cars = 20
+
 // Returns every station's sheet, with a form feed between them so that each starts a new page.
 pub fn all_stations(board: Board) -> Text {
   List.filled_by(board.line.stations.size, station => one_station(board, station)).join("\x0c")
@@ -113,10 +116,15 @@ fn outcome(board: Board, found: Pace) -> Text {
   }
 
   titles: List<Text> = ["Car", "Model", "Late start", "Work", "Carried over", "Overrun"]
-  rows = cars_to_watch(found)
+  watched = cars_to_watch(found)
+  rows = worst_cars(found.visits, watched)
     .map(car => car_row(car, board.line.models[board.line.sequence[car]], found.visits[car]))
   if not rows.is_empty() {
     text.add("\nCars to watch, in seconds\n{format_rows([titles] + rows)}")
+  }
+
+  if watched.size > rows.size {
+    text.add("And {(watched.size - rows.size).with_noun("more car", "more cars")} to watch.\n")
   }
 
   text
@@ -136,6 +144,27 @@ fn cars_to_watch(found: Pace) -> List<Size> {
   }
 
   cars
+}
+
+// Returns those of the cars that a sheet has room for.
+fn worst_cars(visits: [Visit], cars: [Size]) -> List<Size> {
+  require every car in cars { car < visits.size }
+  claim result.size == min(cars.size, 20) and every car in result { cars.has(car) }
+  claim every listed in result {
+    every car in cars { result.has(car) or is_worse(visits, listed, car) }
+  }
+
+  claim result.is_sorted()
+
+  ranked = cars.sorted_by(car => (-visits[car].overrun, -visits[car].carried, car))
+  ranked.first_items(max_listed_cars).sorted()
+}
+
+spec fn is_worse(visits: [Visit], car: Size, other: Size) -> Bool {
+  require car < visits.size, other < visits.size
+
+  (visits[car].overrun, visits[car].carried, other)
+    > (visits[other].overrun, visits[other].carried, car)
 }
 
 fn car_row(car: Size, model: Str, visit: Visit) -> List<Text> {
