@@ -1,7 +1,7 @@
 # Notes
 
 ## Open questions
-- **What should `<` and `>` do if one of the tasks is pinned, or needs a fixed tool that the neighbor lacks?** Handing it over would break rule 13 or 2. So the whole handover is refused, and the notice names the first such task. Handing over only the others would leave work at a station whose worker is absent. In the example, fixed tools stop Roof, Cockpit, Glass and Seats from handing over their work.
+None.
 
 ## Rules that must always hold
 1. A task never comes before its prerequisites, whether at an earlier station or earlier at the same one.
@@ -30,7 +30,7 @@
 - A task's prerequisites are listed in the order that they're done on the line.
 - Keys are about as quick whichever task is selected.
 - Keeping up on a car is finishing it within the space, even after a late start or exactly at the edge. The space is shown in whole seconds, rounded down.
-- Nobody helps after an overrun, so every unfinished second goes on to the next car. The next station isn't held up, since the line already fails.
+- Nobody helps after an overrun. What's unfinished when the next car enters goes on to that car, so at a station that's shorter than the cars' spacing, an overrun may carry nothing over. The next station isn't held up, since the line already fails.
 - The sequence runs once, and every worker starts it on time. A station can pass and still end it behind, and the board and the work sheet then say so.
 - The program is in English. Names may be in any language.
 - A task needs a time for every model, even if that's 0. Prerequisites and tools apply to all models alike.
@@ -56,4 +56,5 @@
 - While it's searching, Esc or a reload that replaces the board ends the search. `p` and `q` work, saves go on, and other keys are ignored, so Enter can't accept what she hasn't seen.
 - An answer with nothing to accept is a notice on the board, and not a page. That includes `f` on a board that's already what it would propose, and on a line with no balance at any cycle up to 86,400 s.
 - Hints that don't fit are left out, from the right, except for the last two.
+- A pin or a missing fixed tool refuses the whole handover, and the notice names the first such task.
 - A handover that's refused leaves a held task held, as a refused carry does. If the station has neither tasks nor a neighbor on that side, the notice says that it has no tasks.

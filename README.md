@@ -25,7 +25,7 @@ The header is red if any station overruns. It's yellow if all pass but some end 
 | `u` | Undo |
 | `d` | Show all of the task's details: its times, its tools, where it can go, and what it comes after and before |
 | `w` | Show the station's work sheet |
-| `p` | Write all the sheets to work-sheets.txt, or to the file given with `--sheets FILE` |
+| `p` | Write all the sheets to work-sheets.txt, or to the file given with `--sheets FILE`. A proposal has to be accepted or discarded first |
 | `r` | Reload the plan, after it has been edited elsewhere |
 | `?` `q` | Explain the marks on the screen, or quit |
 
@@ -33,13 +33,22 @@ A *handover*, by `<` or `>`, is for when a worker is absent. The tasks keep thei
 
 A *balance* is a division of the tasks that breaks no rule, and in which every station passes. `b` prefers one in which no station ends behind, and then the fewest tasks changing station. It never moves a pinned task. The proposal lists the moves, and nothing changes until Enter accepts it, as one change that `u` undoes. Esc discards it, or cancels the search.
 
-A search stops after a fixed amount of work, so the same board always gets the same proposal, even if that takes more than ten seconds on a slow computer. With 300 stations, 4,500 tasks and 2,000 cars, `b` takes about 2.5 s and `f` about 4. One that stops early says that a better proposal may exist, or that it gave up.
+A search stops after a fixed amount of work, so the same board always gets the same proposal, even if that takes more than ten seconds on a slow computer. With 300 stations, 4,500 tasks and 2,000 cars, `b` takes about 2.5 s and `f` about 4. One that stops early says that a better proposal may exist, or that it gave up. Even then, `f` never does worse on speed than `b`, and making sure of that can take as much longer as `b` takes.
 
-A reload can't be undone. So if the board differs from the one that was opened or last reloaded, `r` first keeps it, with any unsaved changes, as a plan of its own, in the folder where the program was started. For plans/plan.json that's plan.json.before-reload-1, or the lowest number whose name is free, and the notice names it. If the copy can't be written, `r` says why, and the board and its undo history stay. Quitting keeps no copy, so moves that an editor has saved over are gone if you quit without pressing `r`.
+A reload can't be undone. So if the board differs from the one that was opened or last reloaded, `r` first keeps it, with any unsaved changes, as a plan of its own, in the folder where the program was started. For plans/plan.json that's plan.json.before-reload-1, or the lowest number whose name is free, and the notice names it. If the copy can't be written, `r` says why, and the board and its undo history stay.
 
-To send the sheets to standard output, one to a page, without opening the board:
+Quitting keeps no copy. But if the board differs from the one that was opened or last reloaded, every exit checks that the plan still holds it. A deleted plan is made again. One that someone else has changed is left alone, and then, as after any save that fails, the board is printed with the reason, and `q` exits with 1.
+
+A sheet lists the 20 worst cars to watch, and counts any others. To send the sheets to standard output, each starting a new page, without opening the board:
 
     tmp/main tmp/plan.json --print
+
+## Limits
+- Closing the terminal loses a board that can't be saved.
+- `r` keeps no copy of an earlier run's moves, and its copy doesn't take the plan's permissions.
+- Written sheets don't follow later changes, and plans opened from one folder share them, unless `--sheets` is given.
+- A station with many tasks may need several pages.
+- Names that only look alike count as different people.
 
 ## Writing a plan
 ```json
@@ -70,6 +79,7 @@ Stations are listed in the order of the line, and tasks in the order they're don
 - A pinned task never changes station.
 - A new board, a move or a swap of two neighbors is refused exactly if it would break one of those three rules. A refusal leaves the board as it was.
 - A handover is refused exactly if one of its tasks is pinned, or needs a fixed tool that the neighbor lacks, and then the board stays as it was. Otherwise it empties the station, and the neighbor has both lanes' tasks, once each and in the line's order. No other lane changes, and nor does the speed.
+- The stations found for "Can go to" are exactly the others that the task may move to.
 - Moving or reordering tasks never changes a model's total work.
 - Two boards with the same line, speed and lanes are the same board, whatever moves led to them. The work sheets are made from the board alone.
 
@@ -84,6 +94,7 @@ Stations are listed in the order of the line, and tasks in the order they're don
 **Proposals** (src/proposal.stet, src/balancing.stet and src/balance_spec.stet). These proofs say that a search's answer is true, and not that it finds one. Finding one, which search each key starts, and showing the answer are only tested.
 - The search answers that no balance exists only if none does, given the pins. For `b` that's at this speed, and for `f` it's at any.
 - If `f` proposes a speed, and doesn't say that it stopped early, then no faster speed has a balance.
+- If `b` finds a balance, then `f` proposes one at that speed or faster, even if it stops early.
 - Accepting a proposal for the board that's shown gives exactly the proposal's board. That has the same tasks, and the listed moves are exactly the ones that change station, in their present order. Within each station, tasks keep the order that they had along the line.
 
 **Keeping up** (src/pace.stet):
@@ -98,13 +109,16 @@ Stations are listed in the order of the line, and tasks in the order they're don
 - A cell of the chart has the seconds carried over, or a dot for none, and has ! exactly on an overrun.
 - The tasks picked for a sheet are its station's, in order, and their times add up to the station's totals. Its verdict begins with PASSES exactly if the station passes.
 - The cars to watch are exactly those with a late start, a carry-over or an overrun, and each one's row has its numbers in the right order.
+- Of those, 20 are picked, or all if there are fewer, in the sequence's order. Each ranks above every car that's left out, by its overrun, then what's carried over, then by coming earlier. The line that counts the others is only tested.
 
 **Plans and files** (src/plan.stet, src/plan_file.stet and src/main.stet). Reading and writing the file and its JSON are only tested. So are when a save happens, that it goes to the plan's file, and the warning if it fails.
 - Turning a plan into a board, or a board into a plan, keeps its speed, sequence, stations, tasks, times and pins.
 - No plan that opens has one worker at two stations, and that check refuses no other plan.
 - A save writes the board's plan, but is refused if the file differs from what this program remembers reading or writing there. A board whose save failed isn't taken as saved.
+- If the board differs from the one that was loaded, a save succeeds only by updating the file, or after checking that the file is up to date. That check, that every exit saves, and printing the board if that fails are only tested.
 - If the board differs from the one that was loaded, `r` writes a copy before replacing it, and never under a name that's taken. A reload that fails leaves the board as it was. The copy's name, and remembering which board was first opened, are only tested.
 - Only saving, `r`'s copy and `p` change any file, and `p` writes only after checking that its file isn't the plan. That check is only tested.
+- `p` writes only the sheets of the board that's in view, and so never the old board's under a proposal.
 
 ## What's only tested
 - The text of the work sheets, the numbers on the screen, what the keys do to the board, and which plans open. These are compared with a plain model (src/plain_line.tests), on generated lines of up to 5 stations and 40 cars.
@@ -113,6 +127,8 @@ Stations are listed in the order of the line, and tasks in the order they're don
 - That saving, Esc and `q` don't wait for a search, and that the answer to one that was canceled is never shown.
 - That a saved plan reads back as the same board, so that `p` and `--print` give the same sheets, and that `p` warns if the plan has been changed elsewhere.
 - That a plan survives a failing disk, a kill, a power cut, and several boards saving at once, and that a change is saved soon, before Ctrl-Z and at exit.
+- That a changed board ends up in the plan or printed, and that "Not saved" stays until it's in the plan, after generated changes, undos, reloads and outside edits, and on `q`, Ctrl-C, SIGTERM and SIGHUP.
+- That on a line of 4,500 tasks, five shapes of prerequisites don't make the keys much slower, and that a change survives SIGTERM or a closed terminal with a task selected that comes after all the others.
 - That `r`'s copy opens as the board that was shown, and takes the lowest free name, and that it survives a power cut and several boards reloading at once.
 - That a thousand changes to a line of 900 tasks fit in about 16 MB, with handovers of up to 30 tasks. Larger ones take more, since undo keeps a copy of each task that moved.
 - That at 80 columns, with names of up to 30 letters, a sheet's times stay under their models, the chart tells the models apart, and a car's explanation has all its numbers.
