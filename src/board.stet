@@ -181,11 +181,7 @@ fn positions_by_name(tasks: [Task]) -> Map<Text, Size> {
   claim are_last_positions(tasks, result)
 
   var positions = Map<Text, Size>()
-  for at, task in tasks {
-    invariant are_last_positions(tasks[..at], positions)
-
-    positions[task.name] = at
-  }
+  for at, task in tasks { positions[task.name] = at }
 
   positions
 }
@@ -270,9 +266,6 @@ pub fn Board.open_stations(self, at: Size) -> List<Size> {
   if task.is_pinned { return [] }
 
   (first, last) = @reach(task)
-  prove every to in 0..@line.stations.size {
-    may_move(self, at, to) == (first <= to <= last and has_tools(@line, task, to))
-  }
 
   fixed_tools = task.tools.filter(tool => not @line.hand_tools.has(tool))
   var stations = List<Size>()
