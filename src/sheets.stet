@@ -155,6 +155,7 @@ fn worst_cars(visits: [Visit], cars: [Size]) -> List<Size> {
   }
 
   claim result.is_sorted()
+  claim if cars.all_distinct(car => car) { result.all_distinct(car => car) }
 
   ranked = cars.sorted_by(car => (-visits[car].overrun, -visits[car].carried, car))
   ranked.first_items(max_listed_cars).sorted()
