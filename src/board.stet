@@ -266,7 +266,6 @@ pub fn Board.open_stations(self, at: Size) -> List<Size> {
   if task.is_pinned { return [] }
 
   (first, last) = @reach(task)
-
   fixed_tools = task.tools.filter(tool => not @line.hand_tools.has(tool))
   var stations = List<Size>()
   for to in first..last + 1 {
@@ -343,6 +342,9 @@ pub fn Board.move_task(edit self, at: Size, to: Size) -> Size {
   next_station = if to > task.station { to } else { to + 1 }
   new_at = @tasks.find_where(other => other.station >= next_station) else @tasks.size
   @tasks.insert(new_at, Frozen.of(TaskDetails { ..task.value, station: to }))
+
+  // Every task is still there, so every prerequisite is too.
+  prove every other in old @tasks { has_task(@tasks, other.name) }
   new_at
 }
 
