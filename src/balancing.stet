@@ -12,7 +12,7 @@ pub type Question = balance | fastest
 pub type Answer = proposal(Proposal) | no_balance | gave_up
 
 // This takes two or three seconds, which leaves room for a slower computer.
-const usual_steps = 3_000_000_000
+pub const usual_steps = 3_000_000_000
 
 const longest_cycle = 86_400
 

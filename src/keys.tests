@@ -1,12 +1,11 @@
 // Types the same keys into the program and into a plain version of it.
 import random
-import extra/term_ui as ui
 import ./app { App }
 import ./fixtures { down, left, right, up }
 import ./plain_line { PlainLine }
 import ./plan
 import ./sheets
-import ./view
+import ./typing { Window }
 
 table Key   | typed: Str {
   left      | left
@@ -102,19 +101,20 @@ test "any keys do what they do to a plain line, and the saved plan gives the sam
   seed: u32,
 ) {
   var plain = PlainApp { now: PlainState { line: PlainLine.new(seed) } }
-  var app = App.new(plan.parse(plain.now.line.json()))
-  var session = ui.Session.new((40, 12)), rng = random.new(seed +% 1)
+  var window = Window.new(App.new(plan.parse(plain.now.line.json())), (40, 12))
+  var rng = random.new(seed +% 1)
   for _ in 0..30 {
     // The arrows are drawn twice as often, so that tasks get somewhere.
     key = Key.all[rng.below(Key.all.size + 4) % Key.all.size]
     plain.press(key)
-    session.send_keys(key.typed, uses_alt: false)
-    _ = session.render((edit provider) => with ui.View = edit provider { view.show(edit app) })
+    _ = window.press(key.typed)
 
+    app = window.app
     expect app.board == plan.parse(plain.now.line.json())
     expect (app.station, app.row, app.is_holding)
       == (plain.now.station, plain.now.row, plain.is_holding)
   }
 
-  expect sheets.all_stations(plan.parse(plan.format(app.board))) == sheets.all_stations(app.board)
+  board = window.app.board
+  expect sheets.all_stations(plan.parse(plan.format(board))) == sheets.all_stations(board)
 }

@@ -1,9 +1,8 @@
 // Shows lines whose models have names of any length on a screen of 80 columns.
 import random
-import extra/term_ui as ui
 import ./app { App }
 import ./board { Board, Line, Name, Station, TaskDetails }
-import ./view
+import ./typing { Window }
 
 // Returns up to a dozen different names of up to 30 letters, which often begin alike.
 fn draw_models(edit rng: random.Rng) -> List<Name> {
@@ -39,16 +38,15 @@ fn draw_app(seed: u32) -> App {
   App.new(Board.new(line, tasks, 60))
 }
 
-fn screen_rows(edit app: App, rows: Int) -> List<Text> {
-  var session = ui.Session.new((80, rows))
-  frame = session.render((edit provider) => with ui.View = edit provider { view.show(edit app) })
-  frame.text().lines().map(row => copy row)
+fn screen_rows(app: App, rows: Int) -> List<Text> {
+  var window = Window.new(app, (80, rows))
+  window.render().text().lines().map(row => copy row)
 }
 
 test "on a sheet, each time is in its task's row and under its model's name" (seed: u32) {
   var app = draw_app(seed)
   app.apply(:open(:sheet))
-  rows = screen_rows(edit app, 200)
+  rows = screen_rows(app, 200)
   tasks = app.board.tasks
   for model, name in app.board.line.models {
     top = rows.find_where(row => row.words().has(name)) else panic("a model has no heading")
@@ -71,7 +69,7 @@ test "a car's explanation has all its numbers, and as much of its model's name a
   for car, name in copy app.board.line.models {
     work = app.board.tasks.sum(task => task.seconds[car])
     outcome = if late + work > 75 { "Overruns by {late + work - 75} s" } else { "Keeps up" }
-    row = screen_rows(edit app, 24)[22]
+    row = screen_rows(app, 24)[22]
     (start, rest) = row.cut(':')
     expect rest == " {late} s late + {work} s of work in 75 s of space. {outcome}."
 
@@ -95,7 +93,7 @@ test "the chart names each car by the start of its model's name, and no two mode
   var app = draw_app(seed), labels = Set<Text>()
   models = copy app.board.line.models
   for car, name in models {
-    rows = screen_rows(edit app, 24)
+    rows = screen_rows(app, 24)
     at = chart_words(rows, "Car, of {models.size}").find("{car + 1}") else panic("it isn't shown")
     label = chart_words(rows, "Model")[at]
     expect name.starts_with(label.trim_suffix("…")) and labels.add(label)

@@ -1,18 +1,16 @@
 // Reads the numbers off the screen, and compares them with a plain line's.
 import random
-import extra/term_ui as ui
 import extra/tui
 import ./app { App }
 import ./fixtures { down, right, single_spaced }
 import ./plain_line { PlainLine, models }
 import ./plan
-import ./view
+import ./typing { Window, after_typing }
 
 // Returns each row of the screen as the texts between its borders. Five lanes fit, but not 40 cars.
 fn read_screen(app: App) -> List<List<Text>> {
-  var shown = copy app, session = ui.Session.new((132, 30))
-  text =
-    session.render((edit provider) => with ui.View = edit provider { view.show(edit shown) }).text()
+  var window = Window.new(app, (132, 30))
+  text = window.render().text()
   text.lines()
     .map(row => row.split_text("│").filter(part => not part.is_empty()).map(single_spaced))
 }
@@ -144,10 +142,7 @@ test "the numbers on the screen agree with a plain line" (seed: u32) {
 }
 
 test "an overrun is red wherever it's marked, and a pass never is" (seed: u32) {
-  var app = App.new(plan.parse(PlainLine.new(seed).json())), session = ui.Session.new((132, 30))
-  app.apply(:next_overrun)
-  frame = session.render((edit provider) => with ui.View = edit provider { view.show(edit app) })
-  for row in frame.runs() {
+  for row in after_typing("n", PlainLine.new(seed).json(), (132, 30)).runs {
     for run in row {
       is_overrun = ["✗", "▓", "Overruns"].any(mark => run.text.contains(mark))
         or run.text.trim().ends_with("!")
@@ -166,10 +161,8 @@ test "at any speed, the header has the whole verdict in its color, however long 
   name = "L{(if is_wide { "線" } else { "x" }).repeat(name_size)}"
   for cycle in List.filled_by(24, at => at + 1) + [86_400] {
     line.cycle = cycle
-    var app = App.new(plan.parse(line.json().replace("Plain", name)))
-    var session = ui.Session.new((80, 24))
-    frame = session.render((edit provider) => with ui.View = edit provider { view.show(edit app) })
-    colored = frame.runs()[0].filter(run => run.style.color != :usual)
+    header = after_typing("", line.json().replace("Plain", name)).runs[0]
+    colored = header.filter(run => run.style.color != :usual)
     expect colored.map(run => (copy run.text.trim(), run.style.color)) == [verdict(line)]
   }
 }
@@ -177,18 +170,16 @@ test "at any speed, the header has the whole verdict in its color, however long 
 fn without_spaces(text: Str) -> Text { text.words().list().join("") }
 
 // Types the keys, and returns each row of the page that they open, scrolling to its end.
-fn read_page(edit app: App, keys: Str, size: (Int, Int)) -> Text {
-  var session = ui.Session.new(size), page = "", previous = List<Text>()
-  session.send_keys(keys, uses_alt: false)
+fn read_page(app: App, keys: Str, size: (Int, Int)) -> Text {
+  var window = Window.new(app, size), page = "", previous = List<Text>()
+  var screen = window.press(keys).text()
   loop {
-    screen =
-      session.render((edit provider) => with ui.View = edit provider { view.show(edit app) }).text()
     rows = screen.lines()[2..size.1 - 1].map(row => copy row.trim_suffix("┃").trim())
     if rows == previous { return page }
 
     page += if previous.is_empty() { rows.join("") } else { rows[rows.size - 1] }
     previous = rows
-    session.send_keys(down, uses_alt: false)
+    screen = window.press(down).text()
   }
 }
 
@@ -203,9 +194,9 @@ test "d cuts nothing from a task's details, however long the names or small the 
   // Each task's name gets a prefix, which is many words, one long word or partly wide letters.
   joint = [" ", "x", "線"][rng.below(3)]
   prefix = List.filled_by(rng.below(80), number => "{number}{joint}").join("")
-  var app = App.new(plan.parse(line.json().replace("T", "{prefix}T")))
+  app = App.new(plan.parse(line.json().replace("T", "{prefix}T")))
   keys = "{right.repeat(station)}{down.repeat(row)}d"
-  page = without_spaces(read_page(edit app, keys, (30 + rng.below(70), 6 + rng.below(19))))
+  page = without_spaces(read_page(app, keys, (30 + rng.below(70), 6 + rng.below(19))))
 
   task = line.stations[station].tasks.get(row) else {
     expect page == without_spaces("No task is selected.")

@@ -1,29 +1,8 @@
-// A Session runs the view with no terminal.
-import ./balancing
 import ./fixtures {
   down, example, layout, left, one_model_plan, right, single_spaced, small_board, small_plan,
   station_with, up,
 }
-import ./plan
-
-fn render(edit session: ui.Session, edit app: App) -> tui.Frame {
-  session.render((edit provider) => with ui.View = edit provider {
-    // Here a search ends at once, so that the next key goes to its answer.
-    if app.screen is :searching(:balance) { app.receive(:balance, balancing.balance(app.board)) }
-    if app.screen is :searching(:fastest) { app.receive(:fastest, balancing.fastest(app.board)) }
-    show(edit app)
-  })
-}
-
-fn after_typing(keys: Str, size: (Int, Int) = (80, 24)) -> (App, Text) {
-  var app = App.new(small_board()), session = ui.Session.new(size)
-  session.send_keys(keys, uses_alt: false)
-  screen = render(edit session, edit app).text()
-  (app, screen)
-}
-
-fn layout_after(keys: Str) -> Text { layout(after_typing(keys).0.board) }
-fn screen_after(keys: Str) -> Text { after_typing(keys).1 }
+import ./typing { Window, after_typing, layout_after, screen_after, words_after }
 
 test "each station has a lane" {
   screen = screen_after("")
@@ -47,8 +26,9 @@ test "the arrows move a task only while it's held" {
 
 test "Esc puts a task down where it is, and closes a page" {
   escape = "\x1b"
-  (app, _) = after_typing("{down} {right}{escape}{right}")
-  expect layout(app.board) == "Harness Hinge | Speaker Window | Panel Badge" and app.station == 2
+  typed = after_typing("{down} {right}{escape}{right}")
+  expect layout(typed.app.board) == "Harness Hinge | Speaker Window | Panel Badge"
+    and typed.app.station == 2
   expect screen_after("{each("w", "?")}{escape}.") == screen_after(".")
 }
 
@@ -120,22 +100,14 @@ test "a gauge draws the late start, the work and the overrun to scale" {
 
 test "a station that passes says if it ends even a second behind" {
   expect screen_after("").contains("Raúl             ✓ passes")
-  var app = App.new(plan.parse(small_plan.replace(`"Base": 50`, `"Base": 55`)))
-  var session = ui.Session.new((80, 24))
-  screen = render(edit session, edit app).text()
+  screen = screen_after("", small_plan.replace(`"Base": 50`, `"Base": 55`))
   expect chart_row(screen, "✓ 2") == "✓ 2 Glass · 2 4 6 1"
   expect screen.contains("Raúl        ✓ ends behind")
 }
 
-fn frame_of(plan_text: Str, keys: Str = "") -> tui.Frame {
-  var app = App.new(plan.parse(plan_text)), session = ui.Session.new((80, 24))
-  session.send_keys(keys, uses_alt: false)
-  render(edit session, edit app)
-}
-
 // Returns the verdict at the end of the header, and its color.
 fn verdict_of(plan_text: Str, keys: Str = "") -> (Text, tui.Color) {
-  rows = frame_of(plan_text, keys).runs()
+  rows = after_typing(keys, plan_text).runs
   last = rows[0].last() else panic("there's no header")
   (last.text.trim(), last.style.color)
 }
@@ -155,8 +127,8 @@ test "the header counts the stations that end behind, even if they're off the sc
 }
 
 test "a lane counts the tasks that it has no room for" {
-  expect after_typing("", (80, 20)).1.contains("0 above, 2 below")
-  expect after_typing("{down}{down}", (80, 20)).1.contains("2 above, 0 below")
+  expect after_typing("", size: (80, 20)).screen.contains("0 above, 2 below")
+  expect after_typing("{down}{down}", size: (80, 20)).screen.contains("2 above, 0 below")
 }
 
 test "a faster line leaves less space, and a slower one more" {
@@ -168,13 +140,13 @@ test "a faster line leaves less space, and a slower one more" {
 }
 
 test "the cycle can't go below a second" {
-  (app, screen) = after_typing("+".repeat(60))
-  expect app.board.cycle == 1 and screen.contains("can't run at a car every 0 s")
+  typed = after_typing("+".repeat(60))
+  expect typed.app.board.cycle == 1 and typed.screen.contains("can't run at a car every 0 s")
 }
 
 test "u takes back one change at a time, and skips keys that changed nothing" {
   changes = "{down} {right}{down}+{down}."
-  expect after_typing("{changes}u").0.board.cycle == 60
+  expect after_typing("{changes}u").app.board.cycle == 60
   expect layout_after("{changes}uu") == "Harness Hinge | Speaker Window | Panel Badge"
   expect screen_after("{changes}uuu") == screen_after("{down}.")
   expect screen_after("{changes}uuuu").contains("nothing to undo")
@@ -190,7 +162,7 @@ test "w shows the work sheets, where the arrows turn pages and don't move a task
 
 // Returns the screen for the small plan, with its two models renamed.
 fn screen_with_models(base: Str, lux: Str, keys: Str) -> Text {
-  frame_of(small_plan.replace("Base", base).replace("Lux", lux), keys).text()
+  screen_after(keys, small_plan.replace("Base", base).replace("Lux", lux))
 }
 
 test "a sheet's table doesn't wrap when the models are too wide for the page" {
@@ -209,7 +181,7 @@ test "the chart tells apart models whose names begin alike" {
 }
 
 test "d shows all of a task's details" {
-  screen = frame_of(example, "{right}{down}{down}d").text()
+  screen = screen_after("{right}{down}{down}d", example)
   expect screen.lines()[2..23].map(row => row.trim()).filter(row => row != "") == [
     "Headliner",
     "Times: Base 18 s, Mid 18 s, Lux 18 s",
@@ -223,7 +195,7 @@ test "d shows all of a task's details" {
 test "d puts a task down, and Esc or d goes back to the same board and selection" {
   headliner = "{right}{down}{down}"
   keys = "{headliner}{each("", " ")}d{up}{down}{down}{right}+{each("\x1b", "d")}."
-  expect frame_of(example, keys).runs() == frame_of(example, "{headliner}.").runs()
+  expect after_typing(keys, example).runs == after_typing("{headliner}.", example).runs
 }
 
 test "on a long line, d shows the tools and every station, or that no task is selected" {
@@ -234,29 +206,29 @@ test "on a long line, d shows the tools and every station, or that no task is se
     one_model_plan([bracket] + empty).replace(`"models"`, "\"hand_tools\": {tools}, \"models\"")
 
   stations = List.filled_by(24, at => "{at + 2}").join(", ")
-  expect single_spaced(frame_of(long_line, "d").text())
+  expect words_after("d", long_line)
     .contains("Tools: Torque wrench, Screw gun Can go to: {stations} After: none Before: none")
-  expect frame_of(long_line, "dd{right}d").text().contains("No task is selected.")
+  expect screen_after("dd{right}d", long_line).contains("No task is selected.")
 }
 
 test "the key hints and the help list d, and the hints still fit in 80 columns" {
   hints = copy screen_after("").lines()[23]
   expect hints.contains("d details") and hints.ends_with("q quit")
-  expect single_spaced(screen_after("?")).contains("d Show all of the task's details.")
+  expect words_after("?").contains("d Show all of the task's details.")
 }
 
 test "the hints keep b, ? and q at 80 columns, and the help and a wide screen have f and k too" {
   hints = copy screen_after("").lines()[23]
   expect hints.contains("b balance") and hints.ends_with("? help q quit")
-  expect after_typing("", (120, 24)).1.contains("n overrun  f fastest  k pin  ? help")
+  expect after_typing("", size: (120, 24)).screen.contains("n overrun  f fastest  k pin  ? help")
 
-  help_page = single_spaced(screen_after("?"))
+  help_page = words_after("?")
   expect help_page.contains("b f Propose a balance") and help_page.contains("k Pin it")
 }
 
 test "the help lists < and >, and the hints don't" {
-  expect single_spaced(screen_after("?")).contains("< > Hand the station's tasks")
-  hints = copy after_typing("", (200, 24)).1.lines()[23]
+  expect words_after("?").contains("< > Hand the station's tasks")
+  hints = copy after_typing("", size: (200, 24)).screen.lines()[23]
   expect not hints.has('<') and not hints.has('>')
 }
 
@@ -266,25 +238,23 @@ test "? explains the keys and the marks" {
 }
 
 test "an empty lane can be selected, and has nothing to pick up" {
-  (app, screen) = after_typing("{right} {right} {left} ")
-  expect screen.contains("(no tasks)") and app.station == 1 and not app.is_holding
+  typed = after_typing("{right} {right} {left} ")
+  expect typed.screen.contains("(no tasks)") and typed.app.station == 1 and not typed.app.is_holding
 }
 
 test "a small screen scrolls to the selected task" {
-  screen = after_typing("{right}{right}{down}", (30, 20)).1
+  screen = after_typing("{right}{right}{down}", size: (30, 20)).screen
   expect screen.contains("*Badge") and screen.contains("✓ passes") and screen.contains("30/60 s")
 }
 
 test "the chart says when it has no room for every station" {
-  expect after_typing("{right}{right}", (80, 13)).1.contains("at stations 2 to 3 of 3")
+  expect after_typing("{right}{right}", size: (80, 13)).screen.contains("at stations 2 to 3 of 3")
   expect not screen_after("").contains("at stations")
 }
 
 test "a chart that has scrolled keeps each station's numbers beside its name, however large" {
-  var app = App.new(plan.parse(small_plan.replace(`"Lux": 62`, `"Lux": 86400`)))
-  var session = ui.Session.new((80, 13))
-  session.send_keys("{right}{right}", uses_alt: false)
-  screen = render(edit session, edit app).text()
+  all_day = small_plan.replace(`"Lux": 62`, `"Lux": 86400`)
+  screen = after_typing("{right}{right}", all_day, (80, 13)).screen
   expect chart_row(screen, "✗ 2 Glass") == "✗ 2 Glass · 86340! 172680! 259020! 259010!"
   expect chart_row(screen, "✓ 3 Trim") == "✓ 3 Trim · · · · ·"
 }
@@ -294,16 +264,17 @@ test "any keys on a screen of any size keep a task selected, and can be undone" 
   columns: u8,
   rows: u8,
 ) {
-  var app = App.new(small_board()), session = ui.Session.new((Int(columns), Int(rows)))
-  _ = render(edit session, edit app)
+  var window = Window.new(App.new(small_board()), (Int(columns), Int(rows)))
+  _ = window.render()
   for choice in choices {
-    events = session.active_events()
-    session.send_event(events[choice % events.size])
-    _ = render(edit session, edit app)
+    events = window.session.active_events()
+    window.session.send_event(events[choice % events.size])
+    _ = window.render()
+    app = window.app
     expect app.selected() is not none
       or (app.board.lane(app.station).is_empty() and not app.is_holding)
   }
 
-  for _ in choices { app.apply(:undo) }
-  expect app.board == small_board()
+  for _ in choices { window.app.apply(:undo) }
+  expect window.app.board == small_board()
 }
