@@ -1,4 +1,4 @@
-import ./fixtures { example, example_with_pins, one_model_plan, station_with }
+import ./fixtures { at_cycle, example, example_with_pins, one_model_plan, station_with }
 import ./plain_line { PlainLine }
 import ./plan
 
@@ -10,17 +10,11 @@ fn Answer.summary(self) -> Text {
   }
 }
 
-fn board_at(plan_text: Str, cycle: Cycle) -> Board {
-  var board = plan.parse(plan_text)
-  board.cycle = cycle
-  board
-}
-
 test "the example takes more moves as it speeds up, or as tasks are pinned" {
-  expect balance(board_at(example, 64)).summary() == "0 moves at 64 s"
-  expect balance(board_at(example, 60)).summary() == "2 moves at 60 s"
-  expect balance(board_at(example, 57)).summary() == "4 moves at 57 s"
-  expect balance(board_at(example, 56)).summary() == "no balance"
+  expect balance(at_cycle(plan.parse(example), 64)).summary() == "0 moves at 64 s"
+  expect balance(at_cycle(plan.parse(example), 60)).summary() == "2 moves at 60 s"
+  expect balance(at_cycle(plan.parse(example), 57)).summary() == "4 moves at 57 s"
+  expect balance(at_cycle(plan.parse(example), 56)).summary() == "no balance"
 
   pins = ["Sun visors", "Dome light", "Curtain airbags"]
   expect balance(plan.parse(example_with_pins(pins[..2]))).summary() == "4 moves at 60 s"
@@ -62,7 +56,7 @@ test "on a short line, b finds the best of every division, or says that it stopp
 }
 
 test "f finds the example's shortest cycle, which may be longer than the present one" {
-  expect fastest(board_at(example, each(1, 56, 86_400))).summary() == "4 moves at 57 s"
+  expect fastest(at_cycle(plan.parse(example), each(1, 56, 86_400))).summary() == "4 moves at 57 s"
 
   pins = ["Sun visors", "Dome light", "Curtain airbags"]
   expect fastest(plan.parse(example_with_pins(pins[..2]))).summary() == "6 moves at 57 s"
@@ -71,7 +65,7 @@ test "f finds the example's shortest cycle, which may be longer than the present
 
 test "b doesn't stop early on the example, at any speed" {
   for cycle in 1..=100 {
-    answer = balance(board_at(example, cycle))
+    answer = balance(at_cycle(plan.parse(example), cycle))
     expect if cycle < 57 {
       answer is :no_balance
     } else {
@@ -105,7 +99,7 @@ test "on a short line, f gives what b would at the shortest cycle, or says that 
       steps < usual_steps
     }
 
-    expect balance(board_at(line.json(), cycle), steps) is :proposal(same)
+    expect balance(at_cycle(plan.parse(line.json()), cycle), steps) is :proposal(same)
       and same.after == found.after
   }
 }

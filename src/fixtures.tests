@@ -1,4 +1,4 @@
-import ./board { Board }
+import ./board { Board, Cycle }
 import ./plan
 
 pub const example: Str = embed "../examples/trim-line.json"
@@ -33,6 +33,12 @@ pub const small_plan = `
 
 pub fn small_board() -> Board {
   plan.parse(small_plan) catch e { panic("{e.reason}") }
+}
+
+pub fn at_cycle(board: Board, cycle: Cycle) -> Board {
+  var changed = board
+  changed.cycle = cycle
+  changed
 }
 
 pub fn example_with_pins(names: [Str]) -> Text {

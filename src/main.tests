@@ -7,8 +7,8 @@ import server/scenarios {
 }
 import ./board
 import ./fixtures {
-  down, example, example_with_pins, layout, one_model_plan, right, single_spaced, small_plan,
-  station_with,
+  at_cycle, down, example, example_with_pins, layout, one_model_plan, right, single_spaced,
+  small_plan, station_with,
 }
 
 fn screen(app: HostProcess) -> Text {
@@ -560,13 +560,13 @@ test "whatever has happened, a board that she changed ends up in the plan or pri
       }
 
       if had_warning and presses > 0 and not screen(app).contains("Not saved") {
-        expect plan_holds(faster_by(loaded, presses))
+        expect plan_holds(at_cycle(loaded, loaded.cycle - presses))
       }
 
       app.type_text(",")  // This clears the notice.
     }
 
-    (made, found) = (faster_by(loaded, presses), read_file("plan.json"))
+    (made, found) = (at_cycle(loaded, loaded.cycle - presses), read_file("plan.json"))
     exit_code = ending.play(app)
     if printed_board(app) is some(printed) {
       expect printed == made and app.terminal_output().contains("someone else has changed the plan")
@@ -578,12 +578,6 @@ test "whatever has happened, a board that she changed ends up in the plan or pri
     expect found is none or read_file("plan.json") == found
     expect exit_code is not none
   })
-}
-
-fn faster_by(slow: board.Board, seconds: Int) -> board.Board {
-  var faster = slow
-  faster.cycle -= seconds
-  faster
 }
 
 table Change | keys: Str {

@@ -3,7 +3,7 @@ import sim
 import system { FakeDisk, FakeLog }
 import tasks
 import ./board { Cycle }
-import ./fixtures { small_plan }
+import ./fixtures { at_cycle, small_plan }
 
 with Fs, Disk, FileInfo, FileControl = FakeDisk.new(), Log = FakeLog.new()
 
@@ -11,33 +11,30 @@ fn saved_cycle() -> Int { PlanFile.open("plan.json").board.cycle }
 
 test "a plan that begins with a byte-order mark can be saved" {
   io.save("plan.json", "\u{feff}{small_plan}")
-  var file = PlanFile.open("plan.json"), board = copy file.board
-  board.cycle = 50
-  file.save(board)
+  var file = PlanFile.open("plan.json")
+  file.save(at_cycle(file.board, 50))
   expect saved_cycle() == 50
 }
 
 test "a failing disk never damages the plan, or passes for someone else's change" {
   io.save("plan.json", small_plan)
-  var file = PlanFile.open("plan.json"), board = copy file.board
+  var file = PlanFile.open("plan.json")
   simulate(
     () => for cycle in [59, 58, 60] {
-      board.cycle = cycle
-      file.save(board) catch problem { expect not problem.is_conflict }
+      file.save(at_cycle(file.board, cycle)) catch problem { expect not problem.is_conflict }
     }
   )
 
   expect saved_cycle() is 58 | 59 | 60
-  file.save(board)
+  file.save(at_cycle(file.board, 60))
   expect saved_cycle() == 60
 }
 
 test "a plan that was deleted is made again" {
   io.save("plan.json", small_plan)
-  var file = PlanFile.open("plan.json"), board = copy file.board
+  var file = PlanFile.open("plan.json")
   io.remove("plan.json")
-  board.cycle = 50
-  file.save(board)
+  file.save(at_cycle(file.board, 50))
   expect saved_cycle() == 50
 }
 
@@ -45,9 +42,8 @@ test "of three boards that save at once, one is kept and the others are told" {
   io.save("plan.json", small_plan)
   opened = PlanFile.open("plan.json")
   outcomes = simulate(only: [], () => tasks.map([57, 58, 59], cycle => {
-    var file = copy opened, board = copy opened.board
-    board.cycle = cycle
-    file.save(board) catch problem {
+    var file = copy opened
+    file.save(at_cycle(file.board, cycle)) catch problem {
       expect problem.is_conflict
       return (cycle, false)
     }
@@ -89,12 +85,6 @@ test "a path is the plan's exactly if writing to it would change the plan" {
   io.save(path, "sheets")
   found = io.read_text(plan_path) catch io.Error { reason: :missing, .. } { "" }
   expect is_at == (found == "sheets")
-}
-
-fn at_cycle(board: Board, cycle: Cycle) -> Board {
-  var changed = board
-  changed.cycle = cycle
-  changed
 }
 
 // Opens the small plan, which an editor then changes.
