@@ -41,6 +41,10 @@ pub fn at_cycle(board: Board, cycle: Cycle) -> Board {
   changed
 }
 
+pub fn example_at(cycle: Int) -> Text {
+  example.replace(`"cycle_seconds": 60`, "\"cycle_seconds\": {cycle}")
+}
+
 pub fn example_with_pins(names: [Str]) -> Text {
   var text: Text = example
   for name in names {
@@ -83,3 +87,4 @@ pub const up = "\x1b[A"
 pub const down = "\x1b[B"
 pub const right = "\x1b[C"
 pub const left = "\x1b[D"
+pub const escape = "\x1b"

@@ -1,6 +1,6 @@
 import ./fixtures {
-  down, example, layout, left, one_model_plan, right, single_spaced, small_board, small_plan,
-  station_with, up,
+  down, escape, example, layout, left, one_model_plan, right, single_spaced, small_board,
+  small_plan, station_with, up,
 }
 import ./typing { Window, after_typing, layout_after, screen_after, words_after }
 
@@ -25,7 +25,6 @@ test "the arrows move a task only while it's held" {
 }
 
 test "Esc puts a task down where it is, and closes a page" {
-  escape = "\x1b"
   typed = after_typing("{down} {right}{escape}{right}")
   expect layout(typed.app.board) == "Harness Hinge | Speaker Window | Panel Badge"
     and typed.app.station == 2
