@@ -1,4 +1,4 @@
-import ./fixtures { layout, small_board, small_plan }
+import ./fixtures { example, layout, small_board, small_plan }
 import ./plan
 
 fn Board.position(self, name: Str) -> Size {
@@ -28,6 +28,23 @@ test "a task can only go where its fixed tools are" {
   expect board.send("Badge", 0) fails BrokenRule.missing_tool("Badge", "Press", "Wiring")
   board.send("Hinge", 2)
   expect layout(board) == "Harness Speaker | Window | Hinge Panel Badge"
+}
+
+test "a refused move names a pin, or else a tool, or else the first task that's in the way" {
+  var board = plan.parse(example)
+  expect board.send("Console", 0) fails BrokenRule.out_of_order("Console", "Dashboard")
+  expect board.send("Console", 2) fails BrokenRule.out_of_order("Console", "Carpet")
+  expect board.send("Main harness", 5) fails BrokenRule.out_of_order(
+    "Ground straps",
+    "Main harness",
+  )
+  expect board.send("Headliner", 0) fails BrokenRule.missing_tool(
+    "Headliner",
+    "Roof lift",
+    "Wiring",
+  )
+  board.toggle_pin(board.position("Headliner"))
+  expect board.send("Headliner", 0) fails BrokenRule.pinned("Headliner", "Roof")
 }
 
 test "tasks at a station can be swapped, unless the second needs the first" {

@@ -1,5 +1,7 @@
 // Hands work over by its keys, and reads the result off the screen.
-import ./fixtures { down, example, layout, left, one_model_plan, right, single_spaced }
+import ./fixtures {
+  down, example, example_with_pins, layout, left, one_model_plan, right, single_spaced,
+}
 import ./plan
 import ./typing { after_typing, words_after }
 
@@ -63,6 +65,17 @@ test "a fixed tool or a pin stops a handover, which says why and changes nothing
   expected.notice = :refusal("Nothing was handed over: {reason}.")
   typed = after_typing("{earlier_keys}{key}", example)
   expect typed.app == expected and typed.words().ends_with("{reason}.")
+}
+
+test "a refused handover names the first task that's in the way" {
+  for (pinned, keys, reason) in [
+    ("Sun visors", "{right}>", `"Sunroof" needs "Roof lift", which "Cockpit" lacks`),
+    ("Sunroof", "{right}>", `"Sunroof" is pinned to "Roof"`),
+    ("Pedal box", "{right}{right}<", `"Pedal box" is pinned to "Cockpit"`),
+  ] {
+    expect words_after(keys, example_with_pins([pinned]))
+      .ends_with("Nothing was handed over: {reason}.")
+  }
 }
 
 test "both keys are ignored on the other pages, and during a search" {

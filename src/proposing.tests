@@ -7,6 +7,21 @@ import ./plain_line { PlainLine }
 import ./plan
 import ./typing { Window, after_typing, layout_after, words_after }
 
+fn task(name: Str, seconds: Int, other_fields: Str = "") -> Text {
+  "\{\"name\": \"{name}\", \"seconds\": \{\"Base\": {seconds}}{other_fields}}"
+}
+
+fn two_stations(first: [Text], second: [Text], cars: Size = 15) -> Text {
+  one_model_plan(
+    [
+      `{"name": "S1", "length_m": 7.5, "fixed_tools": ["Lift"], "tasks": [`
+        + "{first.join(", ")}]}",
+      `{"name": "S2", "length_m": 7.5, "tasks": [` + "{second.join(", ")}]}",
+    ],
+    cars,
+  )
+}
+
 test "the screen says that it's searching, and ignores the board's keys until Esc" {
   var window = Window.new(App.new(plan.parse(example)), searches: :never_end)
   for (keys, expected) in [
@@ -44,21 +59,6 @@ test "pins can take more moves, or leave no balance at this speed" {
     == plan.parse(example_with_pins(["Sun visors", "Dome light"]))
 }
 
-fn task(name: Str, seconds: Int, other_fields: Str = "") -> Text {
-  "\{\"name\": \"{name}\", \"seconds\": \{\"Base\": {seconds}}{other_fields}}"
-}
-
-fn two_stations(first: [Text], second: [Text]) -> Text {
-  one_model_plan(
-    [
-      `{"name": "S1", "length_m": 7.5, "fixed_tools": ["Lift"], "tasks": [`
-        + "{first.join(", ")}]}",
-      `{"name": "S2", "length_m": 7.5, "tasks": [` + "{second.join(", ")}]}",
-    ],
-    cars: 15,
-  )
-}
-
 test "b moves a task so that no station ends behind, unless one always does" {
   first = [task("A", 31), task("B", 30, `, "after": ["A"]`)]
   line = two_stations(first, [task("C", 20)])
@@ -68,6 +68,14 @@ test "b moves a task so that no station ends behind, unless one always does" {
   expect words_after("b\r", line).contains("Every station passes")
   expect words_after("b", two_stations(first, [task("C", 31)]))
     .ends_with("Nothing needs to change at 60 s.")
+}
+
+test "if some station always ends behind, no task is moved so that fewer do" {
+  line = two_stations([task("A", 60), task("B", 1)], [task("C", 61)], cars: 1)
+  expect words_after("", line).contains("✓ All pass, 2 end behind")
+  expect words_after("b", line).ends_with("Nothing needs to change at 60 s.")
+  expect words_after("f", line)
+    .contains("0 moves Speed: a car every 49 s, 73.5 an hour Verdict: ✓ All pass, 2 end behind")
 }
 
 test "b trades two tasks where no single move helps, and f slows down if they can't be traded" {

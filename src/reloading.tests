@@ -1,11 +1,12 @@
 // Presses r in the real main, and checks the board, the plan and the copies that it keeps.
-import server/scenarios { read_file, run_command, set_disk_fault, wait, write_file }
+import server/scenarios { read_file, remove_file, run_command, set_disk_fault, wait, write_file }
 import ./board { Board }
 import ./fixtures { down, example, example_at, example_with_pins, layout, right, small_plan }
 import ./main
 import ./plan
 import ./simulated {
-  Happening, copy_name, exit_code_after, hinge_to_trim, open_board, press, screen, shown_sheets,
+  Happening, copy_name, exit_code_after, hinge_to_trim, open_board, press, printed_board, screen,
+  shown_sheets,
 }
 
 fn kept_board(number: Int) -> Board {
@@ -38,6 +39,17 @@ test "r keeps the board if the file is unchanged or has a mistake" with scenario
     press(app, "r", "Not reloaded: the plan has a mistake")
     expect exit_code_after(app, "+q") == 1 and app.terminal_output().contains(`"cycle_seconds": 58`)
     expect read_file("plan.json") == "half edited"
+  })
+}
+
+test "r says that a plan is gone, and q doesn't make it again if nothing changed" with scenarios {
+  scenarios.run(main.main, autostart: false, () => {
+    write_file("plan.json", example)
+    app = open_board()
+    remove_file("plan.json")
+    press(app, "r", `Not reloaded: can't read the plan: "plan.json": no such file or folder.`)
+    expect exit_code_after(app, "q") == 0 and read_file("plan.json") is none
+    expect printed_board(app) is none and not app.terminal_output().contains("balancer:")
   })
 }
 

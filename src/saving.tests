@@ -3,7 +3,7 @@ import server/scenarios {
   HostProcess, becomes_true, read_file, remove_file, run_command, set_disk_fault, wait, write_file,
 }
 import ./board { Board }
-import ./fixtures { at_cycle, down, example, layout, right, single_spaced, small_plan }
+import ./fixtures { at_cycle, down, example, example_at, layout, right, single_spaced, small_plan }
 import ./main
 import ./plan
 import ./simulated {
@@ -144,6 +144,16 @@ test "a handover that's refused leaves nothing to undo, and the plan as it was" 
   })
 }
 
+test "a speed that's refused leaves nothing to undo, and the plan as it was" with scenarios {
+  scenarios.run(main.main, autostart: false, () => {
+    write_file("plan.json", example_at(86_400))
+    app = open_board()
+    press(app, "-", "The line can't run at a car every 86401 s.")
+    press(app, "u", "There's nothing to undo.")
+    expect exit_code_after(app, "q") == 0 and read_file("plan.json") == example_at(86_400)
+  })
+}
+
 test "two boards on one plan can't overwrite each other" with scenarios {
   scenarios.run(main.main, autostart: false, () => {
     write_file("plan.json", small_plan)
@@ -180,6 +190,34 @@ test "q prints a board that was saved and then replaced, even after an undo" wit
     expect printed.lane(0).is_empty() and printed.lane(1).size == 10 and printed.cycle == 60
     expect app.terminal_output().contains("someone else has changed the plan")
     expect read_file("plan.json") == renamed_example() and read_file(copy_name(1)) is none
+  })
+}
+
+test "a plan whose white space alone was changed is someone else's" with scenarios {
+  scenarios.run(main.main, autostart: false, () => {
+    write_file("plan.json", example)
+    app = open_board()
+    app.type_text("-")
+    wait(1s)
+    respaced = plan.format(saved_board()).replace("\n", "\n ")
+    write_file("plan.json", respaced)
+
+    expect exit_code_after(app, "q") == 1 and printed_board(app) == plan.parse(example_at(61))
+    expect app.terminal_output().contains("someone else has changed the plan")
+    expect read_file("plan.json") == respaced and saved_board().cycle == 61
+  })
+}
+
+test "a deleted plan is made again after a change that's undone at once" with scenarios {
+  scenarios.run(main.main, autostart: false, () => {
+    app = open_and_hand_over()
+    remove_file("plan.json")
+    app.type_text("-u")
+    wait(1s)
+
+    saved = saved_board()
+    expect saved.cycle == 60 and saved.lane(0).is_empty() and saved.lane(1).size == 10
+    expect not screen(app).contains("Not saved")
   })
 }
 

@@ -225,6 +225,12 @@ test "the hints keep b, ? and q at 80 columns, and the help and a wide screen ha
   expect help_page.contains("b f Propose a balance") and help_page.contains("k Pin it")
 }
 
+test "on a narrow screen, hints are left out from the right, except for the last two" {
+  for (columns, hints) in [(40, "Space pick up  ,. car  ? help  q quit"), (20, "? help  q quit")] {
+    expect after_typing("", example, (columns, 24)).screen.lines()[23].trim() == hints
+  }
+}
+
 test "the help lists < and >, and the hints don't" {
   expect words_after("?").contains("< > Hand the station's tasks")
   hints = copy after_typing("", size: (200, 24)).screen.lines()[23]
