@@ -1,27 +1,20 @@
 #!/usr/bin/env python3
 """Selects a task that comes after all 4,499 others in the built program, and slows the line."""
-import json
 import os
 import time
-from pathlib import Path
 
 from board_terminal import DOWN, RIGHT, Board
+from plans import long_line, read_plan, write_plan
 
 
 def select_final_inspection():
     tasks = [{"name": f"Task {number:04}", "seconds": {"Base": 3}} for number in range(1, 4500)]
     tasks.append({"name": "Final inspection", "seconds": {"Base": 3}, "after": [task["name"] for task in tasks]})
-    stations = [{"name": f"S{at + 1}", "length_m": 7.5, "tasks": tasks[15 * at : 15 * at + 15]} for at in range(300)]
-    line = {"line": "L", "cycle_seconds": 60, "car_spacing_m": 6, "models": ["Base"], "sequence": ["Base"] * 2000}
-    Path("plan.json").write_text(json.dumps({**line, "stations": stations}))
+    write_plan(long_line(tasks, stations=300, tasks_each=15))
 
     board = Board("plan.json", columns=80, rows=24)
     board.press(RIGHT * 299 + DOWN * 14, "Final inspection: Base")
     return board
-
-
-def saved_cycle():
-    return json.loads(Path("plan.json").read_bytes())["cycle_seconds"]
 
 
 def terminate(board):
@@ -43,7 +36,7 @@ for ending in (terminate, close_terminal, type_ahead_and_terminate):
     board.press(b"-", "every 61 s")
     ending(board)
     board.program.wait(30)
-    assert saved_cycle() == 61, ending.__name__
+    assert read_plan()["cycle_seconds"] == 61, ending.__name__
 
 board = select_final_inspection()
 started = time.monotonic()
@@ -53,4 +46,4 @@ print(f"forty keys took {seconds:.1f} s")
 board.quit()
 
 # Other tests run beside this one, and its build is slower than a plain one.
-assert seconds < 15 and saved_cycle() == 100
+assert seconds < 15 and read_plan()["cycle_seconds"] == 100

@@ -2,12 +2,13 @@
 """Types the same keys into the built program, on lines of 4,500 tasks with different prerequisites.
 
 Whichever task is selected, no key may be much slower than it is on a line that has none.
+This needs Linux, since it reads the program's processor time from /proc.
 """
-import json
 import os
 from pathlib import Path
 
 from board_terminal import DOWN, LEFT, RIGHT, Board
+from plans import long_line, write_plan
 
 STATIONS, TASKS_EACH = 100, 45
 LAST = STATIONS * TASKS_EACH - 1
@@ -30,17 +31,12 @@ KEYS = {
 }
 
 
-def write_plan(prerequisites):
+def line_with(prerequisites):
     tasks = [
         {"name": f"Task {task:04}", "seconds": {"Base": 1}, "after": [f"Task {other:04}" for other in prerequisites(task)]}
         for task in range(LAST + 1)
     ]
-    stations = [
-        {"name": f"S{at + 1}", "length_m": 7.5, "tasks": tasks[at * TASKS_EACH : (at + 1) * TASKS_EACH]}
-        for at in range(STATIONS)
-    ]
-    line = {"line": "L", "cycle_seconds": 60, "car_spacing_m": 6, "models": ["Base"], "sequence": ["Base"] * 2000}
-    Path("plan.json").write_text(json.dumps({**line, "stations": stations}))
+    return long_line(tasks, STATIONS, TASKS_EACH)
 
 
 # This is the processor's time, since other tests run beside this one.
@@ -50,7 +46,7 @@ def seconds_used(board):
 
 
 def time_keys(selected, prerequisites):
-    write_plan(prerequisites)
+    write_plan(line_with(prerequisites))
     board, cycle = Board("plan.json", columns=80, rows=24), 61
     times = {"opening": seconds_used(board)}
     board.press(RIGHT * (selected // TASKS_EACH) + DOWN * (selected % TASKS_EACH) + b"-", f"every {cycle} s")

@@ -1,14 +1,13 @@
 #!/usr/bin/env python3
 """Presses b and f in the built program, on lines that are too long to search in full."""
-import json
 import os
-import subprocess
 import time
 from pathlib import Path
 
 from board_terminal import Board
+from plans import passing_stations, read_plan, write_plan
 
-EXAMPLE = json.loads((Path(__file__).parent.parent / "examples/trim-line.json").read_bytes())
+EXAMPLE = read_plan(Path(__file__).parent.parent / "examples/trim-line.json")
 
 
 def write_copies(count, cycle):
@@ -29,12 +28,7 @@ def write_copies(count, cycle):
         return result
 
     stations = [renamed(station, copy) for copy in range(count) for station in EXAMPLE["stations"]]
-    plan = {**EXAMPLE, "cycle_seconds": cycle, "sequence": EXAMPLE["sequence"] * 20, "stations": stations}
-    Path("plan.json").write_text(json.dumps(plan))
-
-
-def saved_plan():
-    return json.loads(Path("plan.json").read_bytes())
+    write_plan({**EXAMPLE, "cycle_seconds": cycle, "sequence": EXAMPLE["sequence"] * 20, "stations": stations})
 
 
 def places(plan):
@@ -44,20 +38,19 @@ def places(plan):
 def accept(copies, cycle, key):
     """Accepts the key's proposal, and returns the cycle and the moves that were saved."""
     write_copies(copies, cycle)
-    before, started = saved_plan(), os.times().children_user
+    before, started = read_plan(), os.times().children_user
     board = Board("plan.json")
     board.press(key, "Enter accept")
     board.quit(b"\rq")
 
-    # This is the processor's time, since other tests run beside this one. The ticket allows about
-    # ten seconds, and the program that scripts are given runs at half the speed of a plain build.
+    # This is the processor's time, since other tests run beside this one. A search should take about
+    # ten seconds at most, and the program that scripts are given runs at half the speed of a plain build.
     seconds = os.times().children_user - started
     print(f"{key.decode()} took {seconds:.1f} s on {6 * copies} stations at {cycle} s")
     assert seconds < 20
 
-    sheets = subprocess.check_output([os.environ["PROGRAM"], "plan.json", "--print"])
-    assert sheets.count(b"PASSES") == 6 * copies
-    return saved_plan()["cycle_seconds"], places(saved_plan()) - places(before)
+    assert passing_stations() == 6 * copies
+    return read_plan()["cycle_seconds"], places(read_plan()) - places(before)
 
 
 assert len(accept(3, 60, b"b")[1]) == 6
@@ -72,7 +65,7 @@ write_copies(50, 57)
 board = Board("plan.json")
 board.press(b"+f", "Searching for the fastest speed")
 time.sleep(1.5)
-assert saved_plan()["cycle_seconds"] == 56
+assert read_plan()["cycle_seconds"] == 56
 board.press(b"\x1b", "pick up")
 board.press(b"b", "Searching for a balance at 56 s")
 started = time.monotonic()
