@@ -46,8 +46,6 @@ pub type App {
   pub readonly car: Size = 0,
   pub readonly is_holding: Bool = false,
   pub notice: Notice? = none,
-  // Unlike a notice, this stays until it's put right.
-  pub save_problem: Text? = none,
   history: List<Snapshot> = [],
 }
   claim @station < @board.line.stations.size and @car < @board.line.sequence.size

@@ -10,6 +10,7 @@ import terminal
 import extra/term_ui as ui
 import ./app { App, Notice }
 import ./background { Searcher, Searches }
+import ./board { Board }
 import ./plan
 import ./plan_file { PlanFile }
 import ./sheets
@@ -32,28 +33,20 @@ const save_interval = 500ms
 // Nothing else can change a file, so nothing gets past these functions' checks.
 claim never uses files except [files.read, PlanFile.save, PlanFile.reload, write_sheets]
 
-type State { app: App, file: PlanFile, sheets_path: Path, is_save_due: Bool = false }
+type State { app: App, file: PlanFile, sheets_path: Path }
 
 // Every change leads to a save, even if it's undone first. One that fails is tried again, for as
 // long as the board is open.
-fn autosave(edit state: State) {
-  if not state.file.holds(state.app.board) { state.is_save_due = true }
-  if not state.is_save_due and state.app.save_problem is none { return }
-  if ui.every("save", save_interval) { save(edit state) }
+fn autosave(edit file: PlanFile, shown: Board) {
+  file.track(shown)
+  if file.status is :saved { return }
+  if ui.every("save", save_interval) { file.save(shown) }
 
   // Ctrl-Z goes on to suspend the program, and the timer with it.
   ui.intercept_keys(event => {
-    if event is :key(:char('z'), :ctrl) { save(edit state) }
+    if event is :key(:char('z'), :ctrl) { file.save(shown) }
     false
   })
-}
-
-fn save(edit state: State) {
-  (state.is_save_due, state.app.save_problem) = (false, none)
-  state.file.save(state.app.board) catch e {
-    advice = if e.is_conflict { " Press r to load it and keep a copy of your work." } else { "" }
-    state.app.save_problem = "{e.message}.{advice}"
-  }
 }
 
 fn reload(edit state: State) {
@@ -103,10 +96,10 @@ fn run_view(edit state: State) -> ui.Ending {
   options = ui.Options { uses_mouse: false, uses_alt: false, redraw_on: background.changed }
   ui.run(edit state, options, (edit draft, edit provider) => with ui.View = edit provider {
     background.follow(edit draft.app)
-    view.show(edit draft.app)
+    view.show(edit draft.app, draft.file.status)
     if ui.is_pressed(:char('r')) { reload(edit draft) }
     if ui.is_pressed(:char('p')) { draft.app.notice = write_sheets(draft) }
-    autosave(edit draft)
+    autosave(edit draft.file, draft.app.board)
 
     // Keys that were typed ahead could use up the time that a signal leaves for saving.
     if tasks.is_canceled() { ui.quit() }
@@ -145,9 +138,10 @@ fn main() -> u8 {
     report("can't use the terminal: {e}")
   }
 
-  state.file.save(state.app.board) catch e {
+  state.file.save(state.app.board)
+  if state.file.status is :failed(problem) {
     Console.print(plan.format(state.app.board))
-    return report("your board is printed above, since it couldn't be saved: {e.message}")
+    return report("your board is printed above, since it couldn't be saved: {problem.message}")
   }
 
   code

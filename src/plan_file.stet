@@ -6,16 +6,26 @@ import ./plan
 
 pub data Problem { message: Text, is_conflict: Bool = false }
 
+// The board still needs a save unless this is `saved`.
+pub type SaveStatus = saved | due | failed(Problem)
+
+// A reason to think that the file no longer has the board that was last loaded or saved.
+type Doubt =
+  // A save found that the file was changed, deleted or unreadable.
+  | lost
+  // A save of this text failed, but it may have reached the disk all the same.
+  | unconfirmed(Text)
+
 pub type PlanFile {
   pub readonly path: Path,
+  pub readonly status: SaveStatus = :saved,
   // The board that was last loaded or saved.
   pub readonly board: Board,
   // The board that was opened or last reloaded.
   loaded: Board,
   // What this program last found in the file, or put there.
   contents: Text,
-  // The text of a save that failed or has gone missing, which may be in the file all the same.
-  unconfirmed: Text? = none,
+  doubt: Doubt? = none,
 }
 
 pub fn PlanFile.open(path: Path) -> PlanFile {
@@ -85,13 +95,36 @@ pub fn PlanFile.is_at(self, path: Path) -> Bool {
     or io.is_within(file_details.resolve_link(path), file_details.resolve_link(@path))
 }
 
-// This goes by what the program remembers, and doesn't look at the file.
-pub fn PlanFile.holds(self, board: Board) -> Bool { @unconfirmed is none and @board == board }
+// Whether the file had the board when this program last looked, and nothing has cast doubt on that.
+fn PlanFile.is_presumed_saved(self, board: Board) -> Bool { @doubt is none and @board == board }
 
+// Makes a save due if the board has changed. It stays due even if the change is undone, since that
+// save is the chance to notice a plan that was replaced or deleted.
+pub fn PlanFile.track(edit self, shown: Board) {
+  if @status is :saved and shown != @board { @status = :due }
+}
+
+// Leaves the outcome in `status`.
 pub fn PlanFile.save(edit self, board: Board) {
+  claim never uses files except [PlanFile.write_if_needed]
+  claim @status is :saved | :failed(_)
+  claim (@status is :saved) == (PlanFile.write_if_needed(_, board) returned _)
+
+  // A board that wasn't saved never passes for saved, so it's tried again.
+  claim (@status is :saved) == @is_presumed_saved(board)
+
+  @write_if_needed(board) catch problem {
+    @status = :failed(problem)
+    return
+  }
+
+  @status = :saved
+}
+
+fn PlanFile.write_if_needed(edit self, board: Board) {
   claim never uses files except [files.read, io.update]
   claim if succeeds {
-    @holds(board) and ((old self).holds(board) or io.update returned _)
+    @is_presumed_saved(board) and ((old self).is_presumed_saved(board) or io.update returned _)
   }
 
   // A board that she has changed never passes for saved without a look at the file.
@@ -99,15 +132,13 @@ pub fn PlanFile.save(edit self, board: Board) {
     io.update returned _ or PlanFile.is_up_to_date(old self) returned true
   }
 
-  claim if succeeds and not (old self).holds(board) { @contents == plan.format(board) }
+  claim if succeeds and not (old self).is_presumed_saved(board) { @contents == plan.format(board) }
   claim @loaded == old @loaded
+  claim if fails { not @is_presumed_saved(board) }
 
-  // A board that wasn't saved never passes for saved, so it's tried again.
-  claim if fails { not @holds(board) }
-
-  if @holds(board) {
+  if @is_presumed_saved(board) {
     if board == @loaded or @is_up_to_date() { return }
-    @unconfirmed = @contents
+    @doubt = :lost
   }
 
   text = plan.format(board)
@@ -117,7 +148,8 @@ pub fn PlanFile.save(edit self, board: Board) {
 
     // What someone else has put there is never replaced.
     claim if succeeds and found is some(bytes) {
-      bytes == (old @contents).bytes or (old @unconfirmed is some(sent) and bytes == sent.bytes)
+      bytes == (old @contents).bytes
+        or (old @doubt is some(:unconfirmed(sent)) and bytes == sent.bytes)
     }
 
     if found is some(bytes) {
@@ -128,15 +160,15 @@ pub fn PlanFile.save(edit self, board: Board) {
       @contents = bytes.utf8() else panic("our own text is UTF-8")
     }
 
-    @unconfirmed = text
+    @doubt = :unconfirmed(text)
     copy text.bytes
   }) catch io.Error(e) {
     fail Problem { message: "{e}" }
   }
 
-  self = PlanFile { path, board, loaded: @loaded, contents: text }
+  (@board, @contents, @doubt) = (board, text, none)
 }
 
 fn PlanFile.is_ours(self, found: [u8]) -> Bool {
-  found == @contents.bytes or (@unconfirmed is some(text) and found == text.bytes)
+  found == @contents.bytes or (@doubt is some(:unconfirmed(text)) and found == text.bytes)
 }

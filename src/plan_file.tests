@@ -13,7 +13,7 @@ test "a plan that begins with a byte-order mark can be saved" {
   io.save("plan.json", "\u{feff}{small_plan}")
   var file = PlanFile.open("plan.json")
   file.save(at_cycle(file.board, 50))
-  expect saved_cycle() == 50
+  expect file.status is :saved and saved_cycle() == 50
 }
 
 test "a failing disk never damages the plan, or passes for someone else's change" {
@@ -21,13 +21,14 @@ test "a failing disk never damages the plan, or passes for someone else's change
   var file = PlanFile.open("plan.json")
   simulate(
     () => for cycle in [59, 58, 60] {
-      file.save(at_cycle(file.board, cycle)) catch problem { expect not problem.is_conflict }
+      file.save(at_cycle(file.board, cycle))
+      if file.status is :failed(problem) { expect not problem.is_conflict }
     }
   )
 
   expect saved_cycle() is 58 | 59 | 60
   file.save(at_cycle(file.board, 60))
-  expect saved_cycle() == 60
+  expect file.status is :saved and saved_cycle() == 60
 }
 
 test "a plan that was deleted is made again" {
@@ -35,7 +36,7 @@ test "a plan that was deleted is made again" {
   var file = PlanFile.open("plan.json")
   io.remove("plan.json")
   file.save(at_cycle(file.board, 50))
-  expect saved_cycle() == 50
+  expect file.status is :saved and saved_cycle() == 50
 }
 
 test "of three boards that save at once, one is kept and the others are told" {
@@ -43,7 +44,8 @@ test "of three boards that save at once, one is kept and the others are told" {
   opened = PlanFile.open("plan.json")
   outcomes = simulate(only: [], () => tasks.map([57, 58, 59], cycle => {
     var file = copy opened
-    file.save(at_cycle(file.board, cycle)) catch problem {
+    file.save(at_cycle(file.board, cycle))
+    if file.status is :failed(problem) {
       expect problem.is_conflict
       return (cycle, false)
     }

@@ -27,7 +27,7 @@ pub fn Window.new(
 pub fn Window.render(edit self) -> tui.Frame {
   @session.render((edit provider) => with ui.View = edit provider {
     if @searches is :end_within(steps) { end_search(edit @app, steps) }
-    view.show(edit @app)
+    view.show(edit @app, :saved)
   })
 }
 

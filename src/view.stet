@@ -7,6 +7,7 @@ import ./details
 import ./help
 import ./lanes
 import ./pace { Pace }
+import ./plan_file { Problem, SaveStatus }
 import ./sheets
 import ./wording
 
@@ -51,20 +52,20 @@ const searching_keys: List<(tui.Key, Action)> = [(:escape, :open(:board))]
 const proposal_keys: List<(tui.Key, Action)> = [(:enter, :accept), (:escape, :open(:board))]
 
 // This runs again after every key, so it changes the state only inside a handler.
-pub fn show(edit app: App) {
+pub fn show(edit app: App, saving: SaveStatus) {
   paces = pace.at_every_station(app.board)
   header(app, paces)
   match app.screen {
-    :board => board_screen(edit app, paces)
+    :board => board_screen(edit app, saving, paces)
     :details => {
       text = app.selected().map(at => details.of_task(app.board, at).page())
       page("details", text else "No task is selected.")
-      footer(app, [("↑↓", "scroll"), ("Esc", "back")])
+      footer(app, saving, [("↑↓", "scroll"), ("Esc", "back")])
       handle_keys(edit app, details_keys)
     }
     :sheet => {
       page("sheet {app.station}", sheets.one_station(app.board, app.station))
-      footer(app, [
+      footer(app, saving, [
         ("←→", "other station"),
         ("↑↓", "scroll"),
         ("p", "write all sheets"),
@@ -74,7 +75,7 @@ pub fn show(edit app: App) {
     }
     :help => {
       page("help", help.text)
-      footer(app, [("↑↓", "scroll"), ("Esc", "back")])
+      footer(app, saving, [("↑↓", "scroll"), ("Esc", "back")])
       handle_keys(edit app, help_keys)
     }
     :searching(question) => {
@@ -83,12 +84,12 @@ pub fn show(edit app: App) {
         :fastest => "Searching for the fastest speed…"
       })
 
-      footer(app, [("Esc", "cancel")])
+      footer(app, saving, [("Esc", "cancel")])
       handle_keys(edit app, searching_keys)
     }
     :proposal(shown) => {
       page("proposal", shown.page(verdict(pace.at_every_station(shown.after)).0))
-      footer(app, [("↑↓", "scroll"), ("Enter", "accept"), ("Esc", "discard")])
+      footer(app, saving, [("↑↓", "scroll"), ("Enter", "accept"), ("Esc", "discard")])
       handle_keys(edit app, proposal_keys)
     }
   }
@@ -96,16 +97,20 @@ pub fn show(edit app: App) {
   if ui.is_pressed(:char('q')) { ui.quit() }
 }
 
-fn board_screen(edit app: App, paces: [Pace]) {
+fn board_screen(edit app: App, saving: SaveStatus, paces: [Pace]) {
   ui.with_size((_, rows) => {
     lanes.show(app, paces)
     chart.show(app, paces, station_rows: max(rows / 3 - 1, 1))
   })
 
   if app.is_holding {
-    footer(app, [("←→", "other station"), ("↑↓", "earlier or later"), ("Space", "put down")])
+    footer(app, saving, [
+      ("←→", "other station"),
+      ("↑↓", "earlier or later"),
+      ("Space", "put down"),
+    ])
   } else {
-    footer(app, [
+    footer(app, saving, [
       ("Space", "pick up"),
       (",.", "car"),
       ("+-", "speed"),
@@ -167,9 +172,10 @@ fn verdict(paces: [Pace]) -> (Text, tui.Color) {
   }
 }
 
-fn footer(app: App, hints: [(Str, Str)]) {
-  if app.save_problem is some(problem) {
-    ui.text(" Not saved: {problem}", style: Style { color: :red, reverse: true })
+fn footer(app: App, saving: SaveStatus, hints: [(Str, Str)]) {
+  if saving is :failed(Problem { message, is_conflict }) {
+    advice = if is_conflict { " Press r to load it and keep a copy of your work." } else { "" }
+    ui.text(" Not saved: {message}.{advice}", style: Style { color: :red, reverse: true })
   }
 
   match app.notice {
