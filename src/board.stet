@@ -1,5 +1,8 @@
 // The board: a line's stations, and the tasks that are divided among them. This module knows
 // nothing about files or the screen.
+//
+// The terms that its claims use are in board_spec.stet, and its lemmas are in board_proofs.stet.
+part board_spec, board_proofs
 
 // Names go on the screen and on paper, where a control character would spoil the layout.
 pub type Name = Text
@@ -62,60 +65,6 @@ pub type Board { pub readonly line: Frozen<Line>, pub readonly tasks: List<Task>
   }
   // A pinned task never changes station.
   claim every method { keeps_pinned_stations(old @tasks, @tasks) }
-
-// A task that's pinned on either side is at the same station on both.
-pub spec fn keeps_pinned_stations(before: [Task], after: [Task]) -> Bool {
-  obeys_pins(before, after) and obeys_pins(after, before)
-}
-
-spec fn obeys_pins(pinned: [Task], others: [Task]) -> Bool {
-  every task in pinned {
-    if task.is_pinned {
-      any other in others { other.name == task.name and other.station == task.station }
-    }
-  }
-}
-
-pub spec fn total_work(tasks: [Task], model: Int) -> Int {
-  tasks.sum(task => task.seconds.get(model) else 0)
-}
-
-spec fn fits(task: Task, line: Line) -> Bool {
-  task.station < line.stations.size and task.seconds.size == line.models.size
-}
-
-pub spec fn is_by_station(tasks: [Task]) -> Bool {
-  every later, task in tasks {
-    every earlier in 0..later { tasks[earlier].station <= task.station }
-  }
-}
-
-spec fn has_task(tasks: [Task], name: Str) -> Bool {
-  any task in tasks { task.name == name }
-}
-
-spec fn is_in_order(tasks: [Task]) -> Bool {
-  every later, task in tasks {
-    every earlier, other in tasks {
-      if task.prerequisites.has(other.name) {
-        other.station < task.station or (other.station == task.station and earlier < later)
-      }
-    }
-  }
-}
-
-pub spec fn has_tools(line: Line, task: Task, station: Int) -> Bool {
-  0 <= station < line.stations.size and every tool in task.tools {
-    line.hand_tools.has(tool) or line.stations[station].fixed_tools.has(tool)
-  }
-}
-
-spec fn keeps_rules(line: Line, tasks: [Task]) -> Bool {
-  is_in_order(tasks) and every task in tasks {
-    has_tools(line, task, task.station)
-      and every name in task.prerequisites { has_task(tasks, name) }
-  }
-}
 
 pub type BrokenRule =
   | unknown_prerequisite(task: Name, prerequisite: Name)
@@ -184,11 +133,6 @@ fn positions_by_name(tasks: [Task]) -> Map<Text, Size> {
   for at, task in tasks { positions[task.name] = at }
 
   positions
-}
-
-spec fn are_last_positions(tasks: [Task], positions: Map<Text, Size>) -> Bool {
-  (every name, at in positions { at < tasks.size and tasks[at].name == name })
-    and every at, task in tasks { positions.get(task.name) is some(last) and at <= last }
 }
 
 fn check_prerequisites(tasks: [Task], positions: Map<Text, Size>, at: Size) {
@@ -302,24 +246,6 @@ fn Board.reach(self, task: Task) -> (Size, Size) {
   (first, last)
 }
 
-pub spec fn may_move(board: Board, at: Int, to: Int) -> Bool {
-  0 <= at < board.tasks.size
-    and (if board.tasks[at].is_pinned { to == board.tasks[at].station })
-    and has_tools(board.line, board.tasks[at], to)
-    and every other in board.tasks {
-      (if board.tasks[at].prerequisites.has(other.name) { other.station <= to })
-        and (if other.prerequisites.has(board.tasks[at].name) { to <= other.station })
-    }
-}
-
-// The task arrives unchanged, and the others stay as they were.
-pub spec fn is_moved(before: [Task], at: Size, to: Size, after: [Task], new_at: Size) -> Bool {
-  at < before.size
-    and new_at < after.size
-    and after[new_at].value == TaskDetails { ..before[at].value, station: to }
-    and after.without(new_at) == before.without(at)
-}
-
 // Moves a task to another station, and returns its new position in `tasks`.
 //
 // A task that goes down the line is done first at its new station, since only tasks that wait for
@@ -367,32 +293,6 @@ pub fn Board.hand_over(edit self, from: Size, to: Size) {
   @tasks = @tasks.map(task => if task.station == from { at_station(task, to) } else { task })
 }
 
-pub spec fn may_hand_over(board: Board, from: Int, to: Int) -> Bool {
-  every task in board.tasks {
-    if task.station == from { not task.is_pinned and has_tools(board.line, task, to) }
-  }
-}
-
-// Nothing changes but the station of the tasks that were at `from`.
-pub spec fn is_handed_over(before: [Task], from: Size, to: Size, after: [Task]) -> Bool {
-  after.size == before.size and every at, task in before {
-    if task.station == from {
-      after[at].value == TaskDetails { ..task.value, station: to }
-    } else {
-      after[at] == task
-    }
-  }
-}
-
-pub spec fn is_swapped(before: [Task], first: Size, second: Size, after: [Task]) -> Bool {
-  first < before.size
-    and second < before.size
-    and after.size == before.size
-    and every at, task in after {
-      task == before[if at == first { second } else if at == second { first } else { at }]
-    }
-}
-
 // Changes the order of two tasks that are done one straight after the other at a station.
 pub fn Board.swap_tasks(edit self, first: Size, second: Size) {
   require first < second < @tasks.size, @tasks[first].station == @tasks[second].station
@@ -415,13 +315,6 @@ pub fn Board.toggle_pin(edit self, at: Size) {
   @tasks[at].edit_value(task => task.is_pinned = not task.is_pinned)
 }
 
-pub spec fn is_pin_toggled(before: [Task], at: Size, after: [Task]) -> Bool {
-  at < before.size
-    and after.size == before.size
-    and after[at].value == TaskDetails { ..before[at].value, is_pinned: not before[at].is_pinned }
-    and after.without(at) == before.without(at)
-}
-
 // A station for each of a board's tasks, by its position in `tasks`.
 pub type Division = List<Size>
 
@@ -441,125 +334,7 @@ pub fn Board.divided(self, division: Division, cycle: Cycle) -> Board {
   Board.new(@line.value, placed.sorted_by(task => task.station), cycle)
 }
 
-pub spec fn sent_to(tasks: [Task], division: Division) -> [Task] {
-  require tasks.size <= division.size
-
-  range_list(0, tasks.size).map(at => at_station(tasks[at], division[at]))
-}
-
 // A task that stays is shared, and not copied.
 fn at_station(task: Task, station: Size) -> Task {
   if station == task.station { task } else { Frozen.of(TaskDetails { ..task.value, station }) }
-}
-
-// Each task arrives unchanged, and those at one station are in the order that they had.
-pub spec fn is_divided(before: Board, division: Division, after: Board) -> Bool {
-  division.size == before.tasks.size
-    and keeps_ties(after.tasks, sent_to(before.tasks, division), (a, b) => a.station < b.station)
-    and has_same_work(before, after)
-    and keeps_pinned_stations(before.tasks, after.tasks)
-    and every at, task in before.tasks {
-      (if task.is_pinned { division[at] == task.station }) and any other in after.tasks {
-        other.value == TaskDetails { ..task.value, station: division[at] }
-      }
-    }
-}
-
-pub spec fn has_same_work(a: Board, b: Board) -> Bool {
-  a.line == b.line and every model in 0..a.line.models.size {
-    total_work(a.tasks, model) == total_work(b.tasks, model)
-  }
-}
-
-// `may_move` is no stricter than the rules. If a task that isn't pinned can be put anywhere at a
-// station without breaking one, then it may move there.
-pub proof fn only_the_rules_stop_a_move(
-  board: Board,
-  at: Size,
-  to: Size,
-  moved: Board,
-  new_at: Size,
-) {
-  require moved.line == board.line, is_moved(board.tasks, at, to, moved.tasks, new_at)
-  claim board.tasks[at].is_pinned or may_move(board, at, to)
-}
-
-// The neighbor's lane gets each of the tasks once, in order, and no other lane changes.
-pub proof fn a_handover_joins_two_lanes(
-  before: [Task],
-  from: Size,
-  to: Size,
-  after: [Task],
-  station: Size,
-) {
-  require is_by_station(before), is_handed_over(before, from, to, after)
-  require to == from + 1 or to == from - 1
-  claim names_at(after, station)
-    == if station == from {
-      []
-    } else if station == to {
-      names_at(before, min(from, to)) + names_at(before, max(from, to))
-    } else {
-      names_at(before, station)
-    }
-
-  if before.size > 0 {
-    last = before.size - 1
-    a_handover_joins_two_lanes(before[..last], from, to, after[..last], station)
-    last_task_ends_its_lane(after, station)
-    last_task_ends_its_lane(before, station)
-    last_task_ends_its_lane(before, from)
-    prove if before[last].station < max(from, to) { names_at(before, max(from, to)).is_empty() }
-  }
-}
-
-proof fn last_task_ends_its_lane(tasks: [Task], station: Int) {
-  require tasks.size > 0
-
-  spec last = tasks[tasks.size - 1]
-  spec earlier = names_at(tasks[..tasks.size - 1], station)
-  claim names_at(tasks, station)
-    == if last.station == station { earlier + [last.name] } else { earlier }
-}
-
-spec fn names_at(tasks: [Task], station: Int) -> [Name] {
-  tasks.filter(task => task.station == station).map(task => task.name)
-}
-
-// A plan holds the line, its speed and each station's tasks. A board has nothing else that could
-// show on a work sheet or the screen.
-pub proof fn same_lanes_make_the_same_board(a: Board, b: Board) {
-  require a.line == b.line, a.cycle == b.cycle
-  require every station in 0..a.line.stations.size {
-    a.tasks.filter(task => task.station == station)
-      == b.tasks.filter(task => task.station == station)
-  }
-
-  claim a == b
-
-  same_first_lanes(a.tasks, b.tasks, a.line.stations.size)
-}
-
-proof fn same_first_lanes(a: [Task], b: [Task], count: Int) {
-  require is_by_station(a), is_by_station(b), count >= 0
-  require every station in 0..count {
-    a.filter(task => task.station == station) == b.filter(task => task.station == station)
-  }
-
-  claim a.filter(task => task.station < count) == b.filter(task => task.station < count)
-
-  if count > 0 {
-    same_first_lanes(a, b, count - 1)
-    last_lane_comes_last(a, count)
-    last_lane_comes_last(b, count)
-  }
-}
-
-proof fn last_lane_comes_last(tasks: [Task], count: Int) {
-  require is_by_station(tasks)
-  claim tasks.filter(task => task.station < count)
-    == tasks.filter(task => task.station < count - 1)
-      + tasks.filter(task => task.station == count - 1)
-
-  if tasks.size > 0 { last_lane_comes_last(tasks[..tasks.size - 1], count) }
 }
