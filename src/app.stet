@@ -6,6 +6,7 @@ import ./board {
 }
 import ./pace
 import ./proposal { Proposal }
+import ./ties { Ties }
 import ./wording { staffed }
 
 pub type Direction = left | right | up | down
@@ -295,10 +296,11 @@ fn station_to_try(board: Board, at: Size, step: Step) -> Size? {
 
   line = board.line
   task = board.tasks[at]
+  ties = Ties.pin_and_tools(line, task)
   neighbor = task.station + step
   var to = neighbor
   while 0 <= to < line.stations.size {
-    if line.has_tools_for(task, to) { return to }
+    if ties.has_tools_at(to) { return to }
     to += step
   }
 

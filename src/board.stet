@@ -4,6 +4,8 @@
 // The terms that its claims use are in board_spec.stet, and its lemmas are in board_proofs.stet.
 part board_spec, board_proofs
 
+import ./ties { Ties }
+
 // Names go on the screen and on paper, where a control character would spoil the layout.
 pub type Name = Text
   where not it.is_blank() and it.chars.all(char => not char.is_unsafe_to_print()),
@@ -93,40 +95,21 @@ pub fn Board.new(take line: Line, take tasks: List<Task>, cycle: Cycle) -> Board
     result.line.value == line and result.tasks == tasks and result.cycle == cycle
   }
 
+  shared_line = Frozen.of(line)
   positions = positions_by_name(tasks)
   for at in 0..tasks.size {
-    line.check_tools(tasks[at], tasks[at].station)
+    Ties.pin_and_tools(shared_line, tasks[at]).check(tasks[at].station)
     check_prerequisites(tasks, positions, at)
   }
 
-  Board { line: Frozen.of(line), tasks, cycle }
+  Board { line: shared_line, tasks, cycle }
 }
 
-fn Line.check_tools(self, task: Task, station: Size) {
-  require station < @stations.size
-  claim succeeds == has_tools(self, task, station)
-
-  for tool in task.tools {
-    if not @hand_tools.has(tool) and not @stations[station].fixed_tools.has(tool) {
-      fail BrokenRule.missing_tool(task.name, tool, @stations[station].name)
-    }
-  }
+pub fn Line.fixed_tools_for(self, task: Task) -> List<Name> {
+  task.tools.filter(tool => not @hand_tools.has(tool))
 }
 
-pub fn Line.has_tools_for(self, task: Task, station: Size) -> Bool {
-  claim result == has_tools(self, task, station)
-
-  @check_tools(task, station) catch _ { return false }
-  true
-}
-
-fn Line.check_pin(self, task: Task, station: Size) {
-  if task.is_pinned and station != task.station {
-    fail BrokenRule.pinned(task.name, @stations[task.station].name)
-  }
-}
-
-fn positions_by_name(tasks: [Task]) -> Map<Text, Size> {
+pub fn positions_by_name(tasks: [Task]) -> Map<Text, Size> {
   claim are_last_positions(tasks, result)
 
   var positions = Map<Text, Size>()
@@ -182,23 +165,6 @@ pub fn Board.lane(self, station: Size) -> List<Size> {
   lane
 }
 
-// Fails if the task would break a rule at another station, wherever it went in that lane.
-fn Board.check_move(self, at: Size, to: Size) {
-  require at < @tasks.size, to < @line.stations.size
-  claim succeeds == may_move(self, at, to)
-
-  task = @tasks[at]
-  @line.check_pin(task, to)
-  @line.check_tools(task, to)
-  for other in @prerequisites(task) {
-    if other.station > to { fail BrokenRule.out_of_order(task.name, other.name) }
-  }
-
-  for other in @dependents(task) {
-    if other.station < to { fail BrokenRule.out_of_order(other.name, task.name) }
-  }
-}
-
 // Returns the other stations that a task can move to.
 pub fn Board.open_stations(self, at: Size) -> List<Size> {
   require at < @tasks.size
@@ -206,44 +172,18 @@ pub fn Board.open_stations(self, at: Size) -> List<Size> {
     result.has(to) == (to != @tasks[at].station and may_move(self, at, to))
   }
 
-  task = @tasks[at]
-  if task.is_pinned { return [] }
-
-  (first, last) = @reach(task)
-  fixed_tools = task.tools.filter(tool => not @line.hand_tools.has(tool))
+  ties = Ties.on_board(self, at)
   var stations = List<Size>()
-  for to in first..last + 1 {
+  for to in 0..@line.stations.size {
     invariant every other in 0..@line.stations.size {
       stations.has(other)
-        == (first <= other < to and other != task.station and has_tools(@line, task, other))
+        == (other < to and other != @tasks[at].station and may_move(self, at, other))
     }
 
-    if to != task.station and fixed_tools.all(tool => @line.stations[to].fixed_tools.has(tool)) {
-      stations.push(to)
-    }
+    if to != @tasks[at].station and ties.allow(to) { stations.push(to) }
   }
 
   stations
-}
-
-// Returns the first and last stations where the task would be in order with the others.
-fn Board.reach(self, task: Task) -> (Size, Size) {
-  claim result.1 < @line.stations.size
-  claim every to in 0..@line.stations.size {
-    (result.0 <= to) == every other in @tasks {
-      if task.needs(other) { other.station <= to }
-    }
-  }
-
-  claim every to in 0..@line.stations.size {
-    (to <= result.1) == every other in @tasks {
-      if other.needs(task) { to <= other.station }
-    }
-  }
-
-  first = @prerequisites(task).map(other => other.station).max() else 0
-  last = @dependents(task).map(other => other.station).min() else (@line.stations.size - 1)
-  (first, last)
 }
 
 // Moves a task to another station, and returns its new position in `tasks`.
@@ -263,11 +203,11 @@ pub fn Board.move_task(edit self, at: Size, to: Size) -> Size {
     }
   }
 
-  @check_move(at, to)
+  Ties.on_board(self, at).check(to)
   task = @tasks.remove(at)
   next_station = if to > task.station { to } else { to + 1 }
   new_at = @tasks.find_where(other => other.station >= next_station) else @tasks.size
-  @tasks.insert(new_at, Frozen.of(TaskDetails { ..task.value, station: to }))
+  @tasks.insert(new_at, moved_to(task, to))
 
   // Every task is still there, so every prerequisite is too.
   prove every other in old @tasks { has_task(@tasks, other.name) }
@@ -285,12 +225,10 @@ pub fn Board.hand_over(edit self, from: Size, to: Size) {
   }
 
   for task in @tasks {
-    if task.station != from { continue }
-    @line.check_pin(task, to)
-    @line.check_tools(task, to)
+    if task.station == from { Ties.pin_and_tools(@line, task).check(to) }
   }
 
-  @tasks = @tasks.map(task => if task.station == from { at_station(task, to) } else { task })
+  @tasks = @tasks.map(task => if task.station == from { moved_to(task, to) } else { task })
 }
 
 // Changes the order of two tasks that are done one straight after the other at a station.
@@ -326,8 +264,8 @@ pub fn Board.divided(self, division: Division, cycle: Cycle) -> Board {
 
   var placed = List<Task>()
   for at, task in @tasks {
-    @line.check_pin(task, division[at])
-    placed.push(at_station(task, division[at]))
+    Ties.pin_and_tools(@line, task).check(division[at])
+    placed.push(moved_to(task, division[at]))
   }
 
   prove placed == sent_to(@tasks, division)
@@ -335,6 +273,6 @@ pub fn Board.divided(self, division: Division, cycle: Cycle) -> Board {
 }
 
 // A task that stays is shared, and not copied.
-fn at_station(task: Task, station: Size) -> Task {
+fn moved_to(task: Task, station: Size) -> Task {
   if station == task.station { task } else { Frozen.of(TaskDetails { ..task.value, station }) }
 }

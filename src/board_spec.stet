@@ -115,7 +115,7 @@ pub spec fn is_pin_toggled(before: [Task], at: Size, after: [Task]) -> Bool {
 pub spec fn sent_to(tasks: [Task], division: Division) -> [Task] {
   require tasks.size <= division.size
 
-  range_list(0, tasks.size).map(at => at_station(tasks[at], division[at]))
+  range_list(0, tasks.size).map(at => moved_to(tasks[at], division[at]))
 }
 
 // Each task arrives unchanged, and those at one station are in the order that they had.

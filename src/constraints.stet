@@ -1,7 +1,8 @@
 // A board's rules for placing tasks, as tables that a search can look up quickly. Tasks are known
 // by their positions on the board.
 import ./balance_spec { load_at, may_be_at, work_at }
-import ./board { Board, Division, Line, Task }
+import ./board { Board, Division, Line, Task, positions_by_name }
+import ./ties { Ties }
 
 pub type Constraints {
   pub readonly board: Board,
@@ -36,13 +37,7 @@ spec fn lists_stations(line: Line, task: Task, is_allowed: [Bool]) -> Bool {
 }
 
 pub fn Constraints.new(take board: Board) -> Constraints {
-  var positions = Map<Text, Size>()
-  for at, task in board.tasks {
-    invariant every name, other in positions { other < at and board.tasks[other].name == name }
-
-    positions[task.name] = at
-  }
-
+  positions = positions_by_name(board.tasks)
   var prerequisites = List.filled(board.tasks.size, List<Size>()), dependents = copy prerequisites
   for at, task in board.tasks {
     invariant lists_only_needs(board.tasks, prerequisites, dependents)
@@ -60,14 +55,11 @@ pub fn Constraints.new(take board: Board) -> Constraints {
   Constraints { board, prerequisites, dependents, is_allowed }
 }
 
-fn allowed_stations(line: Line, task: Task) -> List<Bool> {
+fn allowed_stations(line: Frozen<Line>, task: Task) -> List<Bool> {
   claim lists_stations(line, task, result)
 
-  fixed_tools = task.tools.filter(tool => not line.hand_tools.has(tool))
-  List.filled_by(line.stations.size, station => {
-    (station == task.station or not task.is_pinned)
-      and fixed_tools.all(tool => line.stations[station].fixed_tools.has(tool))
-  })
+  ties = Ties.pin_and_tools(line, task)
+  List.filled_by(line.stations.size, station => ties.allow(station))
 }
 
 pub fn Constraints.present_division(self) -> Division { @board.tasks.map(task => task.station) }

@@ -104,7 +104,7 @@ fn task_row(app: App, at: Size, selected: Size?) {
     else => (" ", Style {})
   }
 
-  is_fixed = task.tools.any(tool => not app.board.line.hand_tools.has(tool))
+  is_fixed = not app.board.line.fixed_tools_for(task).is_empty()
   pin = if task.is_pinned { "◆ " } else { "" }
   ui.row(style: style, () => {
     ui.label("{mark}{if is_fixed { "*" } else { " " }}{pin}{task.name}", style: style, width: :fill)
