@@ -110,3 +110,11 @@ test "however soon they stop, f has a balance that's as fast as b's" (seed: u32,
     expect fastest(board, steps) is :proposal(by_f) and by_f.after.cycle <= by_b.after.cycle
   }
 }
+
+// If this fails, a search that stops early may now propose something else. See step_costs.stet.
+test "a search that uses both methods takes a known number of steps" {
+  constraints = Constraints.new(plan.parse(example_with_pins(["Sun visors", "Dome light"])))
+  var attempt = Attempt.new(constraints, 57, :passing)
+  attempt.find_best(constraints, usual_steps)
+  expect attempt.search.steps == 282_284
+}
