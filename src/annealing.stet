@@ -7,8 +7,10 @@ import random
 import ./board { Cycle, Division }
 import ./constraints { Constraints, Load, add_task, remove_task }
 import ./search { Search }
+import ./step_costs
 
-// These were tuned on lines of 18 to 300 stations.
+// These were tuned on lines of 18 to 300 stations. Changing one can change a proposal, and so can
+// changing the odds or the order of the random choices below.
 const temperature = 0.15
 const weight_growth = 1.2
 const weight_decay = 0.99
@@ -60,7 +62,7 @@ pub fn Annealer.run(edit self, constraints: Constraints, edit search: Search) {
     tries += 1
     if tries >= @division.size {
       @adjust_weights()
-      search.steps += 3 * @lanes.size
+      search.steps += step_costs.adjusting_weights(@lanes.size)
       tries = 0
     }
   }
@@ -73,8 +75,11 @@ fn Annealer.adjust_weights(edit self) {
   }
 }
 
+// Half of the tries start at a station that misses the goal, since few do on a long line. A task
+// that has moved is often sent home, which saves a move. Half of the tries also bring a task back
+// in trade, since two full stations may have no room for a move alone.
 fn Annealer.try_change(edit self, constraints: Constraints, edit search: Search) {
-  search.steps += 40
+  search.steps += step_costs.choosing_a_change
   from = if @rng.below(2) == 0 and @rng.choice(@missing) is some(station) {
     station
   } else {
@@ -107,7 +112,10 @@ fn Annealer.try_change(edit self, constraints: Constraints, edit search: Search)
 
 // Returns the first and last stations where the task would be in order with the others.
 fn Annealer.reach(self, constraints: Constraints, edit search: Search, at: Size) -> (Size, Size) {
-  search.steps += 2 * (constraints.prerequisites[at].size + constraints.dependents[at].size)
+  search.steps += step_costs.finding_reach(
+    constraints.prerequisites[at].size,
+    constraints.dependents[at].size,
+  )
   var first: Size = 0, last: Size = @lanes.size - 1
   for other in constraints.prerequisites[at] { first = max(first, @division[other]) }
   for other in constraints.dependents[at] { last = min(last, @division[other]) }
@@ -118,7 +126,7 @@ fn Annealer.reach(self, constraints: Constraints, edit search: Search, at: Size)
 fn Annealer.put(edit self, constraints: Constraints, edit search: Search, at: Size, to: Size) {
   task = constraints.board.tasks[at]
   from = @division[at]
-  search.steps += 30 + 2 * task.seconds.size
+  search.steps += step_costs.moving_a_task(task.seconds.size)
   @division[at] = to
   @moves += Int(to != task.station) - Int(from != task.station)
 
@@ -148,7 +156,7 @@ fn Annealer.settle(edit self, edit search: Search, from: Size, to: Size, added_m
     if allowance < 0.0 { return false }
   }
 
-  search.steps += @missing.size
+  search.steps += step_costs.updating_missing(@missing.size)
   @missing.retain(station => station != from and station != to)
   for station in [to, from] {
     edit lane = @lanes[station]

@@ -11,7 +11,8 @@ pub type Question = balance | fastest
 
 pub type Answer = proposal(Proposal) | no_balance | gave_up
 
-// This takes two or three seconds, which leaves room for a slower computer.
+// This takes two or three seconds, which leaves room for a slower computer. Like the shares of it
+// below, and the length of a round, it can't change without changing some proposals.
 pub const usual_steps = 3_000_000_000
 
 const longest_cycle = 86_400
@@ -143,6 +144,8 @@ fn balance_at(
   var passing = any_balance(constraints, cycle, steps)
   first = passing.search.best else return if passing.is_complete { :no_balance } else { :gave_up }
 
+  // Any balance is an answer, so that comes first. Looking for one that ends on time gets half of
+  // the rest, which leaves some for saving moves if there turns out to be none.
   var on_time = Attempt.new(constraints, cycle, :on_time)
   steps_left = steps - passing.search.steps
   on_time.search.consider(constraints, first.division)

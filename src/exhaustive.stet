@@ -7,6 +7,7 @@ import ./balance_spec {
 import ./board { Board, Division, Task }
 import ./constraints { Constraints, Load, add_task, are_loads, remove_task }
 import ./search { Search, continues }
+import ./step_costs
 
 // The stations that a task may still go to. It's placed once there's just one.
 data Range { first: Size, last: Size }
@@ -137,7 +138,7 @@ fn placed_loads(constraints: Constraints, edit search: Search, ranges: [Range]) 
   }
 
   loads = constraints.loads(ranges.map(range => range.place()))
-  search.steps += (ranges.size + loads.size) * (15 + search.line.models.size)
+  search.steps += step_costs.adding_up_loads(ranges.size, loads.size, search.line.models.size)
   for station, load in loads {
     if search.shortfall(station, load) > 0 {
       prove every division: Division {
@@ -193,7 +194,7 @@ fn narrow(constraints: Constraints, edit search: Search, edit ranges: List<Range
     invariant loses_none(board, old search, old ranges, ranges)
 
     var first = ranges[at].first
-    search.steps += 4 * constraints.prerequisites[at].size
+    search.steps += step_costs.narrowing_by_order(constraints.prerequisites[at].size)
     for other in constraints.prerequisites[at] {
       invariant first >= ranges[at].first and every division: Division {
         if is_sought(board, old search, old ranges, division) { first <= division[at] }
@@ -282,8 +283,10 @@ fn may_join(
     result
   }
 
-  search.steps += 2
+  search.steps += step_costs.trying_a_station
   if not constraints.is_allowed[at][station] { return false }
+
+  // With no steps left for a trial, the safe answer is the one that rules nothing out.
   if search.is_out_of_steps() { return true }
 
   task = constraints.board.tasks[at]
@@ -335,7 +338,7 @@ fn look_ahead(
 // Supposes that each task to leave is the longest on every model at once, so it never says too
 // many.
 fn fewest_to_leave(tasks: [Task], edit search: Search, station: Size, take load: Load) -> Int {
-  search.steps += load.size * (50 + 15 * tasks.size)
+  search.steps += step_costs.sorting_times(tasks.size, load.size)
   longest_first = List.filled_by(
     load.size,
     model => tasks.map(task => task.seconds[model]).sorted_by(seconds => -seconds),

@@ -1,12 +1,10 @@
 // The state of a search at one speed: the loads that it has tried, the best balance that it has
-// found, and the work that it has done.
-//
-// Work is counted in steps, each of under a nanosecond. A search stops by those and not by the
-// clock, so that the same board always gets the same proposal.
+// found, and the work that it has done, in the steps that step_costs.stet explains.
 import ./balance_spec { keeps_up, total_space, work_by_car }
 import ./board { Cycle, Division, Line }
 import ./constraints { Constraints, Load }
 import ./pace
+import ./step_costs
 
 // With `on_time`, every station passes and none ends behind.
 pub type Goal = passing | on_time
@@ -16,8 +14,12 @@ pub data Balance { division: Division, moves: Size }
 // How a worker with some load gets on with the sequence, whatever her space.
 data Trial { latest_finish: Int, left_over: Int }
 
-// Trials are forgotten when they take about this much memory.
+// Trials are forgotten when they take about this much memory. One that's run again counts for more
+// steps than one that's remembered, so changing this or `trial_bytes` can change a proposal.
 const max_trial_bytes = 32 << 20
+
+// A rough size for an entry in the map, with an Int for each model in its key.
+fn trial_bytes(models: Size) -> Int { 100 + 8 * models }
 
 pub type Search {
   pub readonly line: Frozen<Line>,
@@ -64,7 +66,7 @@ pub fn Search.record(edit self, constraints: Constraints, take division: Divisio
     if division[at] != task.station { moves += 1 }
   }
 
-  @steps += 4 * division.size
+  @steps += step_costs.counting_moves(division.size)
   if @would_improve(moves) { @best = Balance { division, moves } }
 }
 
@@ -82,8 +84,10 @@ pub fn Search.shortfall(edit self, station: Size, load: [Int]) -> Int {
   claim if @goal is :passing and keeps_up(@line, station, @cycle, load) { result == 0 }
 
   space = @spaces[station]
+
+  // If every model fits in both the space and the cycle, nothing is ever carried over.
   easy = min(space, @cycle)
-  @steps += 5 + load.size
+  @steps += step_costs.checking_for_a_light_load(load.size)
   if load.all(seconds => seconds <= easy) { return 0 }
 
   @trial(load).shortfall(space, @goal)
@@ -109,16 +113,17 @@ pub fn Search.has_time_in_all(self, total: [Int]) -> Bool {
 fn Search.trial(edit self, load: [Int]) -> Trial {
   claim is_trial_of(@line, load, @cycle, result)
 
-  @steps += 20 + 2 * load.size
+  @steps += step_costs.looking_up_a_trial(load.size)
   if @trials.get(load) is some(known) { return known }
 
-  @steps += 200 + 2 * @line.sequence.size
-  if @trials.size * (100 + 8 * load.size) > max_trial_bytes { @trials = Map() }
+  @steps += step_costs.running_and_storing_a_trial(@line.sequence.size)
+  if @trials.size * trial_bytes(load.size) > max_trial_bytes { @trials = Map() }
   trial = run_cars(@line, load, @cycle)
   @trials[copy load] = trial
   trial
 }
 
+// pace.stet runs the cars too. Keep the two apart, since that one checks this one's proposals.
 fn run_cars(line: Line, load: [Int], cycle: Int) -> Trial {
   claim is_trial_of(line, load, cycle, result)
 
