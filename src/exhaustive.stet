@@ -24,11 +24,15 @@ spec fn is_within(ranges: [Range], division: Division) -> Bool {
   ranges.size == division.size and every at, range in ranges { range.has(division[at]) }
 }
 
-// The search mustn't rule this division out. Only a search for `passing` ever says that there's no
-// balance, so the claims here are about that goal.
+// Only such a search ever says that the board has no balance, so it's all that the claims here are
+// about.
+spec fn seeks_any_balance(board: Board, search: Search) -> Bool {
+  search.goal is :passing and search.line == board.line
+}
+
+// The search mustn't rule this division out.
 spec fn is_sought(board: Board, search: Search, ranges: [Range], division: Division) -> Bool {
-  search.goal is :passing
-    and search.line == board.line
+  seeks_any_balance(board, search)
     and is_balance(board, search.cycle, division)
     and is_within(ranges, division)
 }
@@ -50,10 +54,7 @@ spec fn loses_none(board: Board, search: Search, wide: [Range], narrow: [Range])
 // Returns false if it ran out of steps.
 pub fn run(constraints: Constraints, edit search: Search) -> Bool {
   claim continues(old search, search)
-  claim if result
-      and search.best is none
-      and search.goal is :passing
-      and search.line == constraints.board.line {
+  claim if result and search.best is none and seeks_any_balance(constraints.board, search) {
     has_no_balance(constraints.board, search.cycle)
   }
 
@@ -64,9 +65,7 @@ pub fn run(constraints: Constraints, edit search: Search) -> Bool {
   prove total == total_load(board)
   if not search.has_time_in_all(total) {
     prove every division: Division {
-      if is_balance(board, search.cycle, division) {
-        search.goal is not :passing or search.line != board.line
-      }
+      if is_balance(board, search.cycle, division) { not seeks_any_balance(board, search) }
     } by {
       a_balance_has_time_in_all(board, search.cycle, division)
     }
@@ -242,8 +241,7 @@ fn nearest_fit(
   claim continues(old search, search) and loads == old loads
   claim if result is some(found) { range.has(found) }
   claim every other in 0..loads.size {
-    if search.goal is :passing
-        and search.line == board.line
+    if seeks_any_balance(board, search)
         and range.has(from)
         and range.has(other)
         and (if step > 0 { from <= other } else { other <= from })
@@ -255,6 +253,17 @@ fn nearest_fit(
 
   var station: Int = from
   while range.has(station) {
+    invariant continues(old search, search) and loads == old loads
+
+    // The task fits none of the stations that have been passed.
+    invariant every other in 0..loads.size {
+      if seeks_any_balance(board, old search)
+          and (if step > 0 { from <= other < station } else { station < other <= from }) {
+        range.place() is none
+          and not could_join(board.line, search.cycle, board.tasks[at], other, loads[other])
+      }
+    }
+
     // A task that's placed is in its station's load already.
     if range.place() is not none
         or may_join(constraints, edit search, at, station, edit loads[station]) {
@@ -277,8 +286,7 @@ fn may_join(
 ) -> Bool {
   spec board = constraints.board
   claim continues(old search, search) and load == old load
-  claim if search.goal is :passing
-      and search.line == board.line
+  claim if seeks_any_balance(board, search)
       and could_join(board.line, search.cycle, board.tasks[at], station, load) {
     result
   }
