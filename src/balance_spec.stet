@@ -203,7 +203,15 @@ proof fn placing_a_task_adds_its_work(
   }
 }
 
-pub proof fn speeding_up_makes_no_balance(board: Board, slow: Int, fast: Int) {
+pub proof fn no_faster_cycle_has_a_balance(board: Board, cycle: Int) {
+  claim every faster in 1..cycle + 1 {
+    if has_no_balance(board, cycle) { has_no_balance(board, faster) }
+  } by {
+    speeding_up_makes_no_balance(board, cycle, faster)
+  }
+}
+
+proof fn speeding_up_makes_no_balance(board: Board, slow: Int, fast: Int) {
   require 0 <= fast <= slow
   claim if has_no_balance(board, slow) { has_no_balance(board, fast) }
 

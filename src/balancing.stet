@@ -1,6 +1,6 @@
 // Answers the supervisor's questions about a board. There are no ports here.
 import ./annealing { Annealer }
-import ./balance_spec { has_no_balance, speeding_up_makes_no_balance }
+import ./balance_spec { has_no_balance, no_faster_cycle_has_a_balance }
 import ./board { Board, Cycle }
 import ./constraints { Constraints }
 import ./exhaustive
@@ -73,8 +73,12 @@ pub fn balance(board: Board, steps: Int = usual_steps) -> Answer {
   balance_at(Constraints.new(board), board.cycle, steps)
 }
 
-// Returns what `balance` would at the shortest cycle that has a balance. This takes up to three
-// times the steps. `no_balance` means that there's none at any speed.
+// Looks for the shortest cycle that has a balance, and returns what `balance` would there.
+// `no_balance` means that there's none at any speed.
+//
+// If it finds none as short as the board's own cycle, it falls back on `balance`, which has more
+// steps for that one speed. A proposal from there is marked as having stopped early. In all, this
+// takes up to three times the steps.
 pub fn fastest(board: Board, steps: Int = usual_steps) -> Answer {
   claim if result is :no_balance {
     every cycle: Cycle { has_no_balance(board, cycle) }
@@ -93,39 +97,57 @@ pub fn fastest(board: Board, steps: Int = usual_steps) -> Answer {
   }
 
   constraints = Constraints.new(board)
+  Halving { shortest, is_sure } = halve_cycles(constraints, steps)
+  is_fast_enough = shortest is some(seconds) and seconds <= board.cycle
+  if not is_fast_enough and balance(board, steps) is :proposal(fallback) {
+    return :proposal(fallback.stopped_early())
+  }
 
-  // A balance still passes if the line slows down, so the cycles can be halved.
+  cycle = shortest else return if is_sure { :no_balance } else { :gave_up }
+  :proposal(found) = balance_at(constraints, cycle, steps, is_best_cycle: is_sure)
+    else panic("a shorter search found a balance")
+  :proposal(found)
+}
+
+data Halving {
+  // The shortest cycle at which a balance was found.
+  shortest: Cycle?,
+  // False if a shorter cycle may have one too, since a search ran out of steps.
+  is_sure: Bool,
+}
+
+// A balance still passes if the line slows down, so each search settles half of the cycles that are
+// left.
+fn halve_cycles(constraints: Constraints, steps: Int) -> Halving {
+  spec board = constraints.board
+  claim if result.is_sure {
+    if result.shortest is some(shortest) {
+      every cycle in 1..shortest { has_no_balance(board, cycle) }
+    } else {
+      every cycle: Cycle { has_no_balance(board, cycle) }
+    }
+  }
+
   var too_short = 0, long_enough = longest_cycle + 1, is_sure = true, steps_left = steps
   while too_short + 1 < long_enough {
     invariant if is_sure {
       every faster in 1..too_short + 1 { has_no_balance(board, faster) }
     }
 
+    // Each search gets only a third of the steps that are left, so that a hard one can't starve the
+    // later ones.
     cycle = (too_short + long_enough) / 2
     attempt = any_balance(constraints, cycle, steps_left / 3)
     steps_left -= attempt.search.steps
     if attempt.search.best is none {
-      prove every faster in 1..cycle + 1 {
-        if attempt.is_complete { has_no_balance(board, faster) }
-      } by {
-        speeding_up_makes_no_balance(board, cycle, faster)
-      }
-
+      proof no_faster_cycle_has_a_balance(board, cycle)
       (too_short, is_sure) = (cycle, attempt.is_complete)
     } else {
       long_enough = cycle
     }
   }
 
-  // Each of those searches had only some of the steps, so it may have missed what `balance` finds.
-  if board.cycle < long_enough and balance(board, steps) is :proposal(found) {
-    return :proposal(found.stopped_early())
-  }
-
-  shortest = Cycle.of(long_enough) else return if is_sure { :no_balance } else { :gave_up }
-  :proposal(found) = balance_at(constraints, shortest, steps, is_best_cycle: is_sure)
-    else panic("a shorter search found a balance")
-  :proposal(found)
+  Halving { shortest: Cycle.of(long_enough), is_sure }
 }
 
 fn balance_at(
