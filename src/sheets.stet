@@ -1,6 +1,6 @@
 // The work sheet that's posted at each station, as plain text.
 import unicode
-import ./board { Board, Task, total_work }
+import ./board { Board, Line, Task, total_work }
 import ./pace { Pace, Visit }
 import ./wording
 
@@ -17,9 +17,15 @@ pub fn all_stations(board: Board) -> Text {
 
 pub fn one_station(board: Board, station: Size) -> Text {
   found = pace.at_station(board, station)
-  [heading(board, station, found), task_table(board, station, found), outcome(board, found)].join(
-    "\n"
-  )
+  var sections: List<Text> = [
+    heading(board, station, found),
+    task_table(board, station, found),
+    verdict(found),
+  ]
+  watched = cars_to_watch(found)
+  if not watched.is_empty() { sections.push(watch_list(board.line, found.visits, watched)) }
+
+  sections.join("\n")
 }
 
 fn heading(board: Board, at: Size, found: Pace) -> Text {
@@ -102,7 +108,7 @@ fn with_task_notes(table: Str, board: Board, tasks: [Task]) -> Text {
   text
 }
 
-fn outcome(board: Board, found: Pace) -> Text {
+fn verdict(found: Pace) -> Text {
   claim result.starts_with("PASSES") == found.passes()
 
   var text = if found.passes() {
@@ -115,16 +121,16 @@ fn outcome(board: Board, found: Pace) -> Text {
     text.add("Ends the sequence {found.left_over()} s behind.\n")
   }
 
-  titles: List<Text> = ["Car", "Model", "Late start", "Work", "Carried over", "Overrun"]
-  watched = cars_to_watch(found)
-  rows = worst_cars(found.visits, watched)
-    .map(car => car_row(car, board.line.models[board.line.sequence[car]], found.visits[car]))
-  if not rows.is_empty() {
-    text.add("\nCars to watch, in seconds\n{format_rows([titles] + rows)}")
-  }
+  text
+}
 
-  if watched.size > rows.size {
-    text.add("And {(watched.size - rows.size).with_noun("more car", "more cars")} to watch.\n")
+// Lists the worst of the cars to watch, and counts any others.
+fn watch_list(line: Line, visits: [Visit], watched: [Size]) -> Text {
+  listed = worst_cars(visits, watched)
+  var text = "Cars to watch, in seconds\n{car_table(line, visits, listed)}"
+  others = watched.size - listed.size
+  if others > 0 {
+    text.add("And {others.with_noun("more car", "more cars")} to watch.\n")
   }
 
   text
@@ -166,6 +172,12 @@ spec fn is_worse(visits: [Visit], car: Size, other: Size) -> Bool {
 
   (visits[car].overrun, visits[car].carried, other)
     > (visits[other].overrun, visits[other].carried, car)
+}
+
+fn car_table(line: Line, visits: [Visit], cars: [Size]) -> Text {
+  titles: List<Text> = ["Car", "Model", "Late start", "Work", "Carried over", "Overrun"]
+  rows = cars.map(car => car_row(car, line.models[line.sequence[car]], visits[car]))
+  format_rows([titles] + rows)
 }
 
 fn car_row(car: Size, model: Str, visit: Visit) -> List<Text> {

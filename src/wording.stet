@@ -1,4 +1,4 @@
-// Phrases that the screen and the work sheets share.
+// Phrases that more than one module uses, so that they read the same everywhere.
 import ./board { Cycle, Station, Task }
 
 pub fn line_speed(cycle: Cycle) -> Text {
