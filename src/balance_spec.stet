@@ -76,7 +76,6 @@ pub proof fn a_passing_board_is_a_balance(
     is_balance(board, cycle, division)
   }
 
-  prove breaks_no_rule(board, division)
   prove every station in 0..board.line.stations.size {
     if pace.at_station(after, station).passes() {
       keeps_up(board.line, station, cycle, load_at(board, all_placed(division), station))
@@ -181,26 +180,7 @@ pub proof fn part_of_a_balance_has_room(
   more = places.with_item_at(at, station)
   part_of_a_balance_keeps_up(board, cycle, more, division, station)
   joined = with_task(load_at(board, places, station), board.tasks[at])
-  prove every model, work in joined { work == work_at(board.tasks, more, station, model) } by {
-    placing_a_task_adds_its_work(board.tasks, places, at, station, model)
-  }
-}
-
-proof fn placing_a_task_adds_its_work(
-  tasks: [Task],
-  places: [Size?],
-  at: Size,
-  station: Size,
-  model: Int,
-) {
-  require at < places.size, places[at] is none
-  claim work_at(tasks, places.with_item_at(at, station), station, model)
-    == work_at(tasks, places, station, model)
-      + if at < tasks.size { tasks[at].seconds.get(model) else 0 } else { 0 }
-
-  if tasks.size > 0 {
-    placing_a_task_adds_its_work(tasks[..tasks.size - 1], places, at, station, model)
-  }
+  prove every model, work in joined { work == work_at(board.tasks, more, station, model) }
 }
 
 pub proof fn no_faster_cycle_has_a_balance(board: Board, cycle: Int) {

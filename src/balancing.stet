@@ -130,6 +130,8 @@ fn halve_cycles(constraints: Constraints, steps: Int) -> Halving {
 
   var too_short = 0, long_enough = longest_cycle + 1, is_sure = true, steps_left = steps
   while too_short + 1 < long_enough {
+    // A search that finishes with nothing rules out every shorter cycle too, even one that was in
+    // doubt.
     invariant if is_sure {
       every faster in 1..too_short + 1 { has_no_balance(board, faster) }
     }

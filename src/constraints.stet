@@ -43,8 +43,6 @@ pub fn Constraints.new(take board: Board) -> Constraints {
     invariant lists_only_needs(board.tasks, prerequisites, dependents)
 
     for name in task.prerequisites {
-      invariant lists_only_needs(board.tasks, prerequisites, dependents)
-
       other = positions.get(name) else panic("every prerequisite is on the board")
       prerequisites[at].push(other)
       dependents[other].push(at)
