@@ -264,7 +264,8 @@ pub fn Board.divided(self, division: Division, cycle: Cycle) -> Board {
 
   var placed = List<Task>()
   for at, task in @tasks {
-    Ties.pin_and_tools(@line, task).check(division[at])
+    // `Board.new` checks the other rules, but can't tell that a pinned task has moved.
+    if task.is_pinned { Ties.pin_and_tools(@line, task).check(division[at]) }
     placed.push(moved_to(task, division[at]))
   }
 
