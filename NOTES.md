@@ -30,7 +30,7 @@ None.
 - A plan isn't opened if it breaks a rule, has an unknown field, or has no cars or no stations. The program says why, and exits with 1. For a worker at several stations, it names her first two.
 - A task needs a time for every model, even if that's 0. Prerequisites and tools apply to all models alike.
 - Times are whole seconds from 0 to 86,400, and a cycle is at least 1. Lengths are from 0.01 to 10,000 m, to the centimeter.
-- The program is in English, but names may be in any language. No two tasks, stations or models share one, and no tool is both a hand tool and a fixed one.
+- The program is in English, but names may be in any language. They're matched exactly. No two tasks, stations or models share one, and no tool is both a hand tool and a fixed one.
 
 ### Keeping up
 - Keeping up on a car is finishing it within the space, even after a late start or exactly at the edge. The space is shown in whole seconds, rounded down.
@@ -65,6 +65,6 @@ None.
 ### Work sheets
 - A station that doesn't pass still gets a sheet, which says so.
 - If a sheet's models don't fit in 76 columns, they're divided among several tables. Tools and prerequisites are in the first.
-- The worst cars to watch are those with the greatest overrun, then the most carried over, then the earliest. They're shown in the sequence's order, and a last line counts any others, as in "And 1,980 more cars to watch."
+- The worst cars to watch are those with the greatest overrun, then the most carried over, then the earliest. They're shown in the sequence's order, and a last line counts any others, as in "And 1,980 more cars to watch." The verdict counts every car.
 - `p` warns if someone else has changed the plan, or if the plan can't be read. On a proposal it keeps the page, and says "Accept or discard the proposal before writing the sheets."
 - `p` replaces the last file of work sheets, but never the plan, and never takes the name of a plan that was deleted.

@@ -5,6 +5,24 @@ import ./main
 import ./plan
 import ./simulated { exit_code_after, open_board, press, saved_board, screen }
 
+test "README.md's example goes as it says" with scenarios {
+  scenarios.run(main.main, autostart: false, () => {
+    write_file("tmp/plan.json", example)
+    app = open_board("tmp/plan.json")
+    expect screen(app).contains("✗ Overruns at 2 of 6")
+    press(app, "n", "Car 6, Lux: 14 s late + 67 s of work in 75 s of space. Overruns by 6 s.")
+    press(app, "b", "Proposal: 2 moves")
+    expect screen(app).contains("Dome light from Roof (Raúl) to Seats (Mateo)")
+    expect screen(app).contains("Trunk liner from Floor (Joaquín) to Glass (Itzel)")
+
+    press(app, "\r", "1 Wiring")
+    expect screen(app).contains("✓ Every station passes")
+    press(app, "p", "Wrote a work sheet for each station to work-sheets.txt.")
+    expect exit_code_after(app, "q") == 0
+    expect read_file("work-sheets.txt")?.count("PASSES: keeps up on every car of the 24") == 6
+  })
+}
+
 test "b changes nothing until it's accepted, and then one u undoes it all" with scenarios {
   scenarios.run(main.main, autostart: false, () => {
     write_file("plan.json", example)
