@@ -47,6 +47,7 @@ None.
 - If every balance has a station that ends behind, `b` goes by the fewest moves alone, and not by how many end behind.
 - If `f`'s own search ends at a slower speed than the board's, it runs `b`'s too. If that finds a balance, `f` proposes it, and says that a better one may exist.
 - A reload that replaces the board ends a search. Otherwise, during one, Esc, `p` and `q` work, saves go on, and other keys are ignored, so Enter can't accept what she hasn't seen.
+- If a search crashes, or what it finds isn't a balance, the board stays open and says that the search gave up.
 - An answer with nothing to accept is a notice on the board, and not a page. That includes `f` on a board that's already what it would propose, and on a line with no balance at any cycle up to 86,400 s.
 
 ### Saving and reloading
@@ -65,6 +66,6 @@ None.
 ### Work sheets
 - A station that doesn't pass still gets a sheet, which says so.
 - If a sheet's models don't fit in 76 columns, they're divided among several tables. Tools and prerequisites are in the first.
-- The worst cars to watch are those with the greatest overrun, then the most carried over, then the earliest. They're shown in the sequence's order, and a last line counts any others, as in "And 1,980 more cars to watch." The verdict counts every car.
+- A car to watch has a late start, a carry-over or an overrun. A sheet lists at most 20: those with the greatest overrun, then the most carried over, then the earliest. They're shown in the sequence's order, and a last line counts any others, as in "And 1,980 more cars to watch." The verdict counts every car.
 - `p` warns if someone else has changed the plan, or if the plan can't be read. On a proposal it keeps the page, and says "Accept or discard the proposal before writing the sheets."
 - `p` replaces the last file of work sheets, but never the plan, and never takes the name of a plan that was deleted.

@@ -116,7 +116,7 @@ The proofs cover calls that return, and don't rule out a crash.
 ### Only tested
 - What each key does, and the words, numbers and colors on the screen and the sheets, are tested by examples and against a separate, plain model. Of the colors, only those for passing, ending behind and overrunning are tested.
 - That a search finds a balance, and the best one, is tested against every division of lines with up to 8 tasks and 4 stations.
-- Reading and writing the plan's JSON, when a save happens, saving or printing at exit, the name of `r`'s copy, and that `p` never replaces the plan are tested on a simulated machine. Saves and copies also meet failing disks, power cuts and several boards at once.
+- Reading and writing the plan's JSON, when a save happens, saving or printing at exit, remembering which board was opened, the name of `r`'s copy, and that `p` never replaces the plan are tested on a simulated machine. Saves and copies also meet failing disks, power cuts and several boards at once.
 - Speed is tested on lines of up to 300 stations, 4,500 tasks and 2,000 cars, and the memory for undo on a thousand changes to 900 tasks.
 
 To check all of this, run `stet prove --thorough` and then `stet test --thorough --scripts`. The scripts need Python 3, and test/prerequisites.py needs Linux.
